@@ -1,0 +1,122 @@
+// One animal's morning: it wakes, listens for an opening, calls, rests and listens again.
+import random { Rng }
+import ./call { Call }
+import ./pitch { Band }
+import ./soundscape { Soundscape }
+import ./species { Species }
+
+// An animal breaks off a call once it has been drowned out for this long, and soon tries again.
+const endurance = 240
+const recovery = 900
+
+pub type Mood = asleep | resting | waiting | calling | drowned_out
+
+// `ready_at` is when it will next want to call, and `last_heard_at` is the latest time at which its
+// call got through.
+pub type Animal {
+  pub readonly species: Species,
+  pub readonly perch: Band,
+  pub readonly calls: List<Call> = [],
+  ready_at: Int,
+  last_heard_at: Int = 0,
+}
+  // An animal always calls within its own range.
+  claim every call in @calls {
+    call.species == @species and @species.lowest <= call.band <= @species.highest
+  }
+  claim @species.lowest <= @perch <= @species.highest
+  // It never starts a call before finishing the last.
+  claim every later in 0..@calls.size {
+    every earlier in 0..later { @calls[earlier].end <= @calls[later].start }
+  }
+  // No call runs on beyond the animal's call length.
+  claim every call in @calls { call.start <= call.end <= call.start + @species.length }
+
+pub fn Animal.new(species: Species) -> Animal {
+  Animal { species, perch: species.home, ready_at: species.wakes_at }
+}
+
+pub fn Animal.is_awake(self, now: Int) -> Bool { not @calls.is_empty() or now >= @ready_at }
+
+pub fn Animal.call_at(self, now: Int) -> read Call? {
+  call = try @calls.last()
+  if call.is_sounding(now) { call } else { none }
+}
+
+pub fn Animal.mood(self, now: Int) -> Mood {
+  if @call_at(now) is not none { return :calling }
+  if now >= @ready_at { return :waiting }
+  last = @calls.last() else return :asleep
+  if last.was_broken_off() { :drowned_out } else { :resting }
+}
+
+// How much longer it would wait for an opening.
+pub fn Animal.patience_left(self, now: Int) -> Int {
+  (@ready_at + @species.patience - now).clamp(0, @species.patience)
+}
+
+// Does whatever the animal does at this moment, given what it hears.
+pub fn Animal.act(edit self, now: Int, heard: Soundscape, edit rng: Rng) {
+  spec has_opening = heard.is_open(heard.least_crowded(old @species))
+  spec is_out_of_patience = now - (old @ready_at) >= (old @species).patience
+
+  // Each call is in the least crowded band of the animal's range.
+  claim every new in (old @calls.size)..@calls.size {
+    heard.is_least_crowded(@calls[new].band, @species)
+  }
+
+  // It listens for an opening, but no noise can keep it quiet for longer than its patience.
+  claim (@calls.size > old @calls.size)
+    == (old @wants_to_call(now) and (has_opening or is_out_of_patience))
+
+  if @wants_to_call(now) {
+    @listen(now, heard, edit rng)
+  } else if @is_awake(now) {
+    @break_off_if_drowned(now, heard)
+  } else if heard.drowns_out(@perch) {
+    @ready_at = now
+  }
+}
+
+fn Animal.wants_to_call(self, now: Int) -> Bool {
+  now >= @ready_at and now >= (@calls.last()?.end else now)
+}
+
+fn Animal.listen(edit self, now: Int, heard: Soundscape, edit rng: Rng) {
+  proved require @wants_to_call(now)
+
+  band = heard.least_crowded(@species)
+  if not heard.is_open(band) and @patience_left(now) > 0 { return }
+
+  end = now + @species.length
+  @calls.push(Call { species: @species, band, start: now, end, waited: now - @ready_at })
+  @perch = band
+  @last_heard_at = now
+
+  // Rests vary by a quarter each way, so that the chorus never falls into a loop.
+  @ready_at = end + @species.rest * rng.between(75, 125) / 100
+}
+
+fn Animal.break_off_if_drowned(edit self, now: Int, heard: Soundscape) {
+  call = @call_at(now) else return
+  if not heard.drowns_out(call.band) { @last_heard_at = now }
+  if now - @last_heard_at < endurance { return }
+
+  @calls[@calls.size - 1].end = now
+  @perch = heard.least_crowded(@species)
+  @ready_at = now + recovery
+}
+
+// The rules again, as a listener would put them. No animal is ever heard outside its range, or with
+// two voices at once.
+pub proof fn is_heard_in_range_and_alone(animal: Animal, time: Int) {
+  claim every call in animal.calls {
+    animal.species.lowest_pitch() <= call.pitch_at(time) <= animal.species.highest_pitch()
+  }
+
+  claim every i, one in animal.calls {
+    every j, other in animal.calls {
+      if one.is_sounding(time) and other.is_sounding(time) { i == j }
+    }
+  }
+}

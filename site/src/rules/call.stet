@@ -1,0 +1,36 @@
+// One call by one animal.
+import math { pi }
+import ./pitch { Band, Pitch, band_height, band_of, bottom_of }
+import ./species { Species }
+
+// `waited` is how long the animal listened for an opening before it began.
+pub data Call { species: Species, band: Band, start: Int, end: Int, waited: Int = 0 }
+
+pub fn Call.is_sounding(self, time: Int) -> Bool { @start <= time < @end }
+
+pub fn Call.was_broken_off(self) -> Bool { @end < @start + @species.length }
+
+// Both the picture and the sound take a call's pitch from here.
+pub fn Call.pitch_at(self, time: Int) -> Pitch {
+  claim band_of(result) == @band
+
+  height = @species.shape.height_at(@progress_at(time))
+  bottom_of(@band) + (height * F64(band_height)).to_int_clamped(0, band_height - 1)
+}
+
+// Each of a call's notes swells from 0 to 1 and dies away again.
+pub fn Call.loudness_at(self, time: Int) -> F64 {
+  (pi * F64(@species.notes) * @progress_at(time)).sin().abs()
+}
+
+fn Call.progress_at(self, time: Int) -> F64 {
+  ((F64(time) - F64(@start)) / F64(@species.length)).clamp(0.0, 1.0)
+}
+
+test "the owl's two notes fall from the top of its band to the bottom" {
+  hoot = Call { species: :owl, band: 5, start: 1000, end: 2400 }
+  expect [1000, 1700, 2400].map(time => hoot.pitch_at(time)) == [2999, 2750, 2500]
+  expect [1000, 1350, 1700, 2050].map(time => hoot.loudness_at(time).round_to(3))
+    == [0.0, 1.0, 0.0, 1.0]
+  expect [999, 1000, 2399, 2400].map(time => hoot.is_sounding(time)) == [false, true, true, false]
+}
