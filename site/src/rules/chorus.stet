@@ -1,0 +1,88 @@
+// The whole forest and the player, from daybreak to sunrise.
+import random { Rng }
+import ./animal { Animal }
+import ./habits { Habits }
+import ./pitch { Band, Pitch, band_of }
+import ./player_call { PlayerCall }
+import ./soundscape { Soundscape }
+import ./species { Species }
+import ./timing { step_length, sunrise }
+
+// The player runs out of breath after this long.
+pub const longest_breath = 8000
+
+// `voice` is the call that the player is making, and `player_calls` has those they've finished.
+pub type Chorus {
+  pub readonly now: Int = 0,
+  pub readonly animals: List<Animal>,
+  pub readonly voice: PlayerCall? = none,
+  pub readonly player_calls: List<PlayerCall> = [],
+  pub readonly habits: Habits = Habits(),
+  rng: Rng,
+}
+  // There's one animal of each species.
+  claim @animals.size == Species.all.size
+  claim every i, animal in @animals { Int(animal.species) == i }
+
+pub fn Chorus.new(seed: Int) -> Chorus {
+  Chorus { animals: Species.all.map(species => Animal(species)), rng: random.new(seed) }
+}
+
+pub fn Chorus.animal(self, species: Species) -> read Animal { @animals[Int(species)] }
+
+pub fn Chorus.is_over(self) -> Bool { @now >= sunrise }
+
+// The player has one voice, so this does nothing in the middle of a call.
+pub fn Chorus.start_call(edit self, pitch: Pitch) {
+  if @voice is none and not @is_over() { @voice = PlayerCall(@now, pitch) }
+}
+
+pub fn Chorus.bend_call(edit self, pitch: Pitch) {
+  if edit @voice is some(call) { call.bend(pitch) }
+}
+
+pub fn Chorus.end_call(edit self) {
+  call = @voice.take() else return
+  @player_calls.push(call)
+}
+
+// Takes as many whole steps as fit before `time`, and stops at sunrise.
+pub fn Chorus.advance_to(edit self, time: Int) {
+  while @now + step_length <= time and not @is_over() { @step() }
+}
+
+fn Chorus.step(edit self) {
+  @now += step_length
+  @step_player()
+
+  // The animals take turns, so that two of them can't both take the same opening.
+  for species in Species.all { @give_turn(species) }
+}
+
+fn Chorus.step_player(edit self) {
+  @habits.step(@player_band())
+  length = @voice?.length() else return
+  if length >= longest_breath or @is_over() {
+    @end_call()
+  } else if edit @voice is some(call) {
+    call.hold()
+  }
+}
+
+fn Chorus.give_turn(edit self, species: Species) {
+  heard = @heard_by(species)
+  @animals[Int(species)].act(@now, heard, edit @rng)
+}
+
+fn Chorus.player_band(self) -> Band? { @voice.map(call => band_of(call.latest_pitch())) }
+
+fn Chorus.heard_by(self, listener: Species) -> Soundscape {
+  var heard = Soundscape { player: @player_band(), habits: @habits }
+  for other in @animals {
+    if other.species == listener or not other.is_awake(@now) { continue }
+    heard.perches.push(other.perch)
+    if other.call_at(@now) is some(call) { heard.voices.push(call.band) }
+  }
+
+  heard
+}
