@@ -1,5 +1,6 @@
 // One animal's morning: it wakes, listens for an opening, calls, rests and listens again.
 import random { Rng }
+import ./answer { Answer }
 import ./call { Call }
 import ./pitch { Band }
 import ./soundscape { Soundscape }
@@ -9,7 +10,9 @@ import ./species { Species }
 const endurance = 240
 const recovery = 900
 
-pub type Mood = asleep | resting | waiting | calling | drowned_out
+const pause_before_answering = 400
+
+pub type Mood = asleep | resting | waiting | calling | answering | drowned_out
 
 // `ready_at` is when it will next want to call, and `last_heard_at` is the latest time at which its
 // call got through.
@@ -17,6 +20,7 @@ pub type Animal {
   pub readonly species: Species,
   pub readonly perch: Band,
   pub readonly calls: List<Call> = [],
+  owed: Answer? = none,
   ready_at: Int,
   last_heard_at: Int = 0,
 }
@@ -31,6 +35,15 @@ pub type Animal {
   }
   // No call runs on beyond the animal's call length.
   claim every call in @calls { call.start <= call.end <= call.start + @species.length }
+  // It never answers the same call twice.
+  claim every later in 0..@calls.size {
+    every earlier in 0..later {
+      if @calls[later].answer is some(answer) { not @calls[earlier].answers(answer.to) }
+    }
+  }
+  claim every call in @calls {
+    if @owed is some(answer) { not call.answers(answer.to) }
+  }
 
 pub fn Animal.new(species: Species) -> Animal {
   Animal { species, perch: species.home, ready_at: species.wakes_at }
@@ -44,7 +57,10 @@ pub fn Animal.call_at(self, now: Int) -> read Call? {
 }
 
 pub fn Animal.mood(self, now: Int) -> Mood {
-  if @call_at(now) is not none { return :calling }
+  if @call_at(now) is some(call) {
+    return if call.answer is none { :calling } else { :answering }
+  }
+
   if now >= @ready_at { return :waiting }
   last = @calls.last() else return :asleep
   if last.was_broken_off() { :drowned_out } else { :resting }
@@ -55,8 +71,29 @@ pub fn Animal.patience_left(self, now: Int) -> Int {
   (@ready_at + @species.patience - now).clamp(0, @species.patience)
 }
 
+pub fn Animal.owes_answer(self, player_call: Int) -> Bool { @owed?.to == player_call }
+
+pub fn Animal.has_answered(self, player_call: Int) -> Bool {
+  @calls.any(call => call.answers(player_call))
+}
+
+pub spec fn Animal.has_taken_up(self, player_call: Int) -> Bool {
+  @owes_answer(player_call) or any call in @calls { call.answers(player_call) }
+}
+
+// Makes the animal's next call an answer, in place of any that it still owes. If it's in the middle
+// of a call, it finishes that first.
+pub fn Animal.invite(edit self, now: Int, answer: Answer) {
+  proved require not @has_taken_up(answer.to)
+
+  @owed = answer
+  free_at = @call_at(now)?.end else now
+  @ready_at = min(@ready_at, free_at + pause_before_answering)
+}
+
 // Does whatever the animal does at this moment, given what it hears.
 pub fn Animal.act(edit self, now: Int, heard: Soundscape, edit rng: Rng) {
+  spec is_answering = (old @owed) is not none
   spec has_opening = heard.is_open(heard.least_crowded(old @species))
   spec is_out_of_patience = now - (old @ready_at) >= (old @species).patience
 
@@ -65,9 +102,11 @@ pub fn Animal.act(edit self, now: Int, heard: Soundscape, edit rng: Rng) {
     heard.is_least_crowded(@calls[new].band, @species)
   }
 
-  // It listens for an opening, but no noise can keep it quiet for longer than its patience.
+  // Unless it's answering, it waits for an opening, but no noise can keep it quiet for longer than
+  // its patience.
   claim (@calls.size > old @calls.size)
-    == (old @wants_to_call(now) and (has_opening or is_out_of_patience))
+    == (old @wants_to_call(now) and (has_opening or is_out_of_patience or is_answering))
+  claim every number: Int { @has_taken_up(number) == old @has_taken_up(number) }
 
   if @wants_to_call(now) {
     @listen(now, heard, edit rng)
@@ -86,10 +125,11 @@ fn Animal.listen(edit self, now: Int, heard: Soundscape, edit rng: Rng) {
   proved require @wants_to_call(now)
 
   band = heard.least_crowded(@species)
-  if not heard.is_open(band) and @patience_left(now) > 0 { return }
+  if @owed is none and not heard.is_open(band) and @patience_left(now) > 0 { return }
 
   end = now + @species.length
-  @calls.push(Call { species: @species, band, start: now, end, waited: now - @ready_at })
+  waited = now - @ready_at
+  @calls.push(Call { species: @species, band, start: now, end, waited, answer: @owed.take() })
   @perch = band
   @last_heard_at = now
 

@@ -1,10 +1,20 @@
 // One call by one animal.
 import math { pi }
+import ./answer { Answer }
 import ./pitch { Band, Pitch, band_height, band_of, bottom_of }
 import ./species { Species }
 
 // `waited` is how long the animal listened for an opening before it began.
-pub data Call { species: Species, band: Band, start: Int, end: Int, waited: Int = 0 }
+pub data Call {
+  species: Species,
+  band: Band,
+  start: Int,
+  end: Int,
+  waited: Int = 0,
+  answer: Answer? = none,
+}
+
+pub fn Call.answers(self, player_call: Int) -> Bool { @answer?.to == player_call }
 
 pub fn Call.is_sounding(self, time: Int) -> Bool { @start <= time < @end }
 
@@ -14,7 +24,8 @@ pub fn Call.was_broken_off(self) -> Bool { @end < @start + @species.length }
 pub fn Call.pitch_at(self, time: Int) -> Pitch {
   claim band_of(result) == @band
 
-  height = @species.shape.height_at(@progress_at(time))
+  progress = @progress_at(time)
+  height = @answer?.height_at(progress) else @species.shape.height_at(progress)
   bottom_of(@band) + (height * F64(band_height)).to_int_clamped(0, band_height - 1)
 }
 

@@ -1,7 +1,9 @@
 // The whole forest and the player, from daybreak to sunrise.
 import random { Rng }
 import ./animal { Animal }
+import ./answer { Answer }
 import ./habits { Habits }
+import ./likeness { most_alike, resembles }
 import ./pitch { Band, Pitch, band_of }
 import ./player_call { PlayerCall }
 import ./soundscape { Soundscape }
@@ -12,17 +14,28 @@ import ./timing { step_length, sunrise }
 pub const longest_breath = 8000
 
 // `voice` is the call that the player is making, and `player_calls` has those they've finished.
+// `answerers` has the animal that was invited to answer each of those, if one was.
 pub type Chorus {
   pub readonly now: Int = 0,
   pub readonly animals: List<Animal>,
   pub readonly voice: PlayerCall? = none,
   pub readonly player_calls: List<PlayerCall> = [],
+  pub readonly answerers: Map<Int, Species> = Map(),
   pub readonly habits: Habits = Habits(),
   rng: Rng,
 }
   // There's one animal of each species.
   claim @animals.size == Species.all.size
   claim every i, animal in @animals { Int(animal.species) == i }
+  // Only the invited animal answers a call, and only a call that resembles its own.
+  claim every animal in @animals {
+    every number: Int {
+      if animal.has_taken_up(number) { @answerers.get(number) == animal.species }
+    }
+  }
+  claim every number, species in @answerers {
+    0 <= number < @player_calls.size and resembles(@player_calls[number], species)
+  }
 
 pub fn Chorus.new(seed: Int) -> Chorus {
   Chorus { animals: Species.all.map(species => Animal(species)), rng: random.new(seed) }
@@ -43,7 +56,18 @@ pub fn Chorus.bend_call(edit self, pitch: Pitch) {
 
 pub fn Chorus.end_call(edit self) {
   call = @voice.take() else return
+  number = @player_calls.size
   @player_calls.push(call)
+  species = @answerer_of(call) else return
+  @answerers[number] = species
+  @animals[Int(species)].invite(@now, Answer(number, call))
+}
+
+fn Chorus.answerer_of(self, call: PlayerCall) -> Species? {
+  claim if result is some(species) { resembles(call, species) }
+
+  nearest = try most_alike(call, Species.all.filter(species => @animal(species).is_awake(@now)))
+  if resembles(call, nearest) { nearest } else { none }
 }
 
 // Takes as many whole steps as fit before `time`, and stops at sunrise.
@@ -85,4 +109,21 @@ fn Chorus.heard_by(self, listener: Species) -> Soundscape {
   }
 
   heard
+}
+
+// Each of the player's calls draws at most one answer, from at most one animal.
+pub proof fn is_answered_at_most_once(chorus: Chorus, player_call: Int) {
+  claim every a, one in chorus.animals {
+    every b, other in chorus.animals {
+      every i, first in one.calls {
+        every j, second in other.calls {
+          if first.answers(player_call) and second.answers(player_call) { a == b and i == j }
+        }
+      }
+    }
+  }
+
+  prove every animal in chorus.animals {
+    if animal.has_taken_up(player_call) { chorus.answerers.get(player_call) == animal.species }
+  }
 }

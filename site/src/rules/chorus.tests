@@ -1,4 +1,4 @@
-import ./pitch { middle_of }
+import ./pitch { middle_of, nearest_pitch }
 
 fn pass(edit chorus: Chorus, time: Int) { chorus.advance_to(chorus.now + time) }
 
@@ -67,4 +67,85 @@ test "an animal hears the player and the others who are awake, but not itself" {
   chorus.start_call(5100)
   expect chorus.heard_by(:owl) == Soundscape { voices: [3], perches: [3], player: 10 }
   expect chorus.heard_by(:toad) == Soundscape { voices: [], perches: [5], player: 10 }
+}
+
+fn imitate(edit chorus: Chorus, species: Species, around: Pitch, length: Int) {
+  for time in 0..length by 20 {
+    pitch =
+      nearest_pitch(F64(around) + 800.0 * (species.shape.height_at(F64(time) / F64(length)) - 0.5))
+    if time == 0 { chorus.start_call(pitch) } else { chorus.bend_call(pitch) }
+    pass(edit chorus, 20)
+  }
+
+  chorus.end_call()
+}
+
+fn answers_to(chorus: Chorus, number: Int) -> List<Species> {
+  chorus.animals
+    .flat_map(animal => animal.calls.filter(call => call.answers(number)))
+    .map(call => call.species)
+}
+
+test "each animal answers an imitation of its call" {
+  species = Species.all[each(0..8)]
+  var chorus = Chorus(1)
+  chorus.advance_to(40_000)
+  imitate(edit chorus, species, middle_of(species.home), species.length)
+  pass(edit chorus, 4000)
+  expect answers_to(chorus, 0) == [species]
+}
+
+test "of two animals that a call resembles, only the nearer one that's awake answers" {
+  var chorus = Chorus(1)
+  for start in [10_000, 40_000] {
+    chorus.advance_to(start)
+    imitate(edit chorus, :bat, 5600, 800)
+  }
+
+  pass(edit chorus, 20_000)
+  expect answers_to(chorus, 0) == [:bat]
+  expect answers_to(chorus, 1) == [:ladderbill]
+}
+
+test "an animal that's imitated in the middle of its call finishes before it answers" {
+  var chorus = Chorus(1)
+  chorus.advance_to(1600)
+  hold(edit chorus, 1, 500)
+  chorus.advance_to(4000)
+  calls = chorus.animal(:toad).calls
+  expect calls.map(call => (call.start, call.end, call.answers(0)))
+    == [(1600, 2500, false), (2900, 3800, true)]
+}
+
+test "nobody answers a call that's like no animal's" {
+  var chorus = Chorus(1)
+  chorus.advance_to(40_000)
+  hold(edit chorus, 9, 1300)
+  pass(edit chorus, 10_000)
+  expect answers_to(chorus, 0) == []
+}
+
+type Move = stay_quiet(steps: u8) | drone(band: Band, steps: u8) | mimic(Species)
+
+test "whatever the player does, nobody is kept waiting beyond their patience" (
+  seed: u8,
+  moves: List<Move>,
+) {
+  var chorus = Chorus(seed)
+  for move in moves {
+    match move {
+      :stay_quiet(steps) => pass(edit chorus, Int(steps) * 20)
+      :drone(band, steps) => hold(edit chorus, band, Int(steps) * 40)
+      :mimic(species) => imitate(edit chorus, species, middle_of(species.home), species.length)
+    }
+  }
+
+  pass(edit chorus, 4000)
+  for animal in chorus.animals {
+    species = animal.species
+    for i in 1..max(animal.calls.size, 1) {
+      silence = animal.calls[i].start - animal.calls[i - 1].end
+      expect 0 < silence <= species.rest * 5 / 4 + species.patience + step_length
+    }
+  }
 }

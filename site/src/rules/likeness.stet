@@ -1,0 +1,30 @@
+// Whether one of the player's calls resembles an animal's.
+import ./pitch { middle_of }
+import ./player_call { PlayerCall }
+import ./species { Species }
+
+pub type Difference = too_low | too_high | other_shape | too_short | too_long
+
+// A call resembles an animal's if it lies in the animal's range on average, has the same shape, and
+// is from half as long to twice as long.
+pub fn differences(call: PlayerCall, species: Species) -> List<Difference> {
+  var found = List<Difference>()
+  if call.average_pitch() < species.lowest_pitch() { found.push(:too_low) }
+  if call.average_pitch() > species.highest_pitch() { found.push(:too_high) }
+  if call.shape() != species.shape { found.push(:other_shape) }
+  if call.length() * 2 < species.length { found.push(:too_short) }
+  if call.length() > species.length * 2 { found.push(:too_long) }
+  found
+}
+
+pub fn resembles(call: PlayerCall, species: Species) -> Bool {
+  differences(call, species).is_empty()
+}
+
+// The candidate whose call differs in the fewest ways. Of several, it's the one that lives nearest.
+pub fn most_alike(call: PlayerCall, candidates: [Species]) -> Species? {
+  pitch = call.average_pitch()
+  candidates.min_by(
+    species => (differences(call, species).size, (pitch - middle_of(species.home)).abs())
+  )
+}
