@@ -1,0 +1,53 @@
+// The SVG paths of the pictures. Across is time, in milliseconds, and up is pitch, in cents.
+import ../rules/call { Call }
+import ../rules/pitch { middle_of, pitch_count }
+import ../rules/timing { step_length }
+
+// How far a ribbon reaches above and below its pitch when it's loudest.
+const ribbon_reach = 75.0
+
+data Sample { time: Int, pitch: Int, loudness: F64 }
+
+pub fn y_of(pitch: Int) -> Int { pitch_count - pitch }
+
+fn point(time: Int, pitch: Int) -> Text { "{time},{y_of(pitch)}" }
+
+// An outline that follows the pitch, and is as thick as the sound is loud.
+fn ribbon(samples: [Sample]) -> Text {
+  upper = samples.map(sample => point(sample.time, sample.pitch + reach(sample)))
+  lower = samples.map(sample => point(sample.time, sample.pitch - reach(sample)))
+  "M{upper.join(" ")} {lower.reversed().join(" ")}Z"
+}
+
+fn reach(sample: Sample) -> Int { (sample.loudness * ribbon_reach).round().to_int_clamped() }
+
+pub fn call_ribbon(call: Call) -> Text {
+  var samples = List<Sample>()
+  for time in call.start..=call.end by step_length {
+    samples.push(Sample { time, pitch: call.pitch_at(time), loudness: call.loudness_at(time) })
+  }
+
+  ribbon(samples)
+}
+
+// The time that an animal spent listening for an opening before a call.
+pub fn wait_before(call: Call) -> Text {
+  "M{point(call.start - call.waited, middle_of(call.band))} H{call.start}"
+}
+
+// A curve for each time that an animal changed bands between one call and the next.
+pub fn moves_between(calls: [Call]) -> Text {
+  var path = ""
+  for i, call in calls {
+    next = calls.get(i + 1) else break
+    if next.band == call.band { continue }
+    path.add(swerve(call.end, call.pitch_at(call.end), next.start, next.pitch_at(next.start)))
+  }
+
+  path
+}
+
+fn swerve(start: Int, from: Int, end: Int, to: Int) -> Text {
+  middle = (start + end) / 2
+  "M{point(start, from)} C{point(middle, from)} {point(middle, to)} {point(end, to)}"
+}
