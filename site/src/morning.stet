@@ -1,5 +1,6 @@
 // The morning that's being played, and the clock that moves it on.
 import ./rules/chorus { Chorus }
+import ./rules/pitch { Pitch }
 
 // A gap between frames that's longer than this is a stall, and the forest doesn't race to catch up.
 const longest_frame = 250.0
@@ -19,3 +20,9 @@ task keep_time {
     @chorus.advance_to(@time.round().to_int_clamped())
   }
 }
+
+pub fn start_call(pitch: Pitch) { @chorus.start_call(pitch) }
+
+pub fn bend_call(pitch: Pitch) { @chorus.bend_call(pitch) }
+
+pub fn end_call() { @chorus.end_call() }

@@ -1,6 +1,7 @@
 // The SVG paths of the pictures. Across is time, in milliseconds, and up is pitch, in cents.
 import ../rules/call { Call }
 import ../rules/pitch { middle_of, pitch_count }
+import ../rules/player_call { PlayerCall }
 import ../rules/timing { step_length }
 
 // How far a ribbon reaches above and below its pitch when it's loudest.
@@ -9,6 +10,8 @@ const ribbon_reach = 75.0
 data Sample { time: Int, pitch: Int, loudness: F64 }
 
 pub fn y_of(pitch: Int) -> Int { pitch_count - pitch }
+
+pub fn percent_up(pitch: Int) -> F64 { (100.0 * F64(pitch) / F64(pitch_count)).round_to(2) }
 
 fn point(time: Int, pitch: Int) -> Text { "{time},{y_of(pitch)}" }
 
@@ -28,6 +31,23 @@ pub fn call_ribbon(call: Call) -> Text {
   }
 
   ribbon(samples)
+}
+
+// The player's voice is steady, but its ribbon tapers over a few steps at each end.
+pub fn player_ribbon(call: PlayerCall) -> Text {
+  var samples = List<Sample>()
+  for i, pitch in call.pitches {
+    steps_from_end = min(i + 1, call.pitches.size - i)
+    loudness = min(F64(steps_from_end) / 5.0, 1.0)
+    samples.push(Sample { time: call.start + i * step_length, pitch, loudness })
+  }
+
+  ribbon(samples)
+}
+
+// A curve from the end of the player's call to the start of its answer.
+pub fn link(call: PlayerCall, answer: Call) -> Text {
+  swerve(call.end(), call.latest_pitch(), answer.start, answer.pitch_at(answer.start))
 }
 
 // The time that an animal spent listening for an opening before a call.

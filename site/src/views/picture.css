@@ -14,3 +14,6 @@ path { fill: none; stroke: var(--voice); stroke-linecap: round; stroke-linejoin:
 .glow { stroke-width: 11; stroke-opacity: 0.14 }
 .moves { stroke-opacity: 0.45 }
 .wait { stroke-width: 3; stroke-dasharray: 0 9; stroke-opacity: 0.7 }
+.habit { fill: url(#habit-haze) }
+.answer .glow { stroke: var(--gold); stroke-width: 16; stroke-opacity: 0.32 }
+.answer-link { stroke: var(--gold); stroke-width: 2 }

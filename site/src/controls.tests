@@ -1,0 +1,79 @@
+import test_tabs { BrowserTab, css, wait }
+import ./playing { aim_at, begin, draw, height_of, stage }
+
+with test_tabs
+
+const player_ribbons = css(".voice-player .ribbon")
+
+fn register_aimed_at(tab: BrowserTab) -> Text { tab.texts(css(".aim"))[0].cut(' ').0 }
+
+test "the pointer's height is the pitch, from a roar up to a whine" {
+  tab = begin()
+  for (pitch, register) in [(700, "roar"), (3000, "hoot"), (6000, "whistle"), (8000, "whine")] {
+    aim_at(tab, pitch)
+    expect register_aimed_at(tab) == register
+  }
+
+  expect tab.count(player_ribbons) == 0
+}
+
+test "a call that's dragged off the stage goes on at the highest pitch, and ends out there" {
+  tab = begin()
+  aim_at(tab, 3000)
+  tab.pointer_down()
+  tab.point_at(stage, 200.0, -10.0)
+  expect playing.is_calling(tab) and tab.texts(css(".aim")) == ["whine · 7.5 kHz"]
+  tab.pointer_up()
+  expect not playing.is_calling(tab) and tab.count(player_ribbons) == 1
+}
+
+test "a call leaves a haze in its own band and the two beside it, which fades" {
+  tab = begin()
+  draw(tab, [4250], 200ms)
+  expect tab.count(css(".habit")) == 3
+  expect [3500, 4000, 4500].all(y => tab.count(css(".habit[y='{y}']")) == 1)
+  wait(12s)
+  expect tab.count(css(".habit")) == 0
+}
+
+test "a second finger neither bends nor ends the first one's call" {
+  tab = begin()
+  tab.finger_down(stage, 100.0, height_of(tab, 700))
+  tab.finger_down(stage, 200.0, height_of(tab, 8000), finger: 2)
+  tab.finger_move(stage, 200.0, height_of(tab, 6000), finger: 2)
+  tab.finger_up(finger: 2)
+  expect playing.is_calling(tab) and register_aimed_at(tab) == "roar"
+  tab.cancel_touch()
+  expect not playing.is_calling(tab) and tab.count(player_ribbons) == 1
+}
+
+test "Space calls, and the arrows bend the call" {
+  tab = begin()
+  tab.focus(stage)
+  tab.key_down("space")
+  tab.key_down("down")
+  wait(4s)
+  tab.key_up("down")
+  expect playing.is_calling(tab) and tab.texts(css(".aim")) == ["roar · 55 Hz"]
+  tab.key_up("space")
+  expect not playing.is_calling(tab) and tab.count(player_ribbons) == 1
+}
+
+test "a key that's still held when the breath runs out doesn't start another call" {
+  tab = begin()
+  tab.focus(stage)
+  tab.key_down("space")
+  wait(9s)
+  tab.key_repeat("space")
+  expect not playing.is_calling(tab) and tab.count(player_ribbons) == 1
+}
+
+test "losing the focus lets go of the keys" {
+  tab = begin()
+  tab.focus(stage)
+  tab.key_down("space")
+  tab.key_down("down")
+  tab.fire_event(stage, "blur")
+  wait(3s)
+  expect not playing.is_calling(tab) and register_aimed_at(tab) == "hoot"
+}
