@@ -1,9 +1,17 @@
 // A Gap in the Dawn: a forest chorus that rearranges itself around the player.
+import widgets/toasts
+import ./sound/speaker
 import ./views/stage { Stage }
 
 view Page() {
-  <main class="forest dark">
-    <header><h1>"A Gap in the Dawn"</h1></header>
+  <main class="forest dark" on.pointerup={speaker.allow()} on.keydown={speaker.allow()}>
+    <header>
+      <h1>"A Gap in the Dawn"</h1>
+      <button on.click={speaker.toggle_mute()}>
+        if speaker.is_muted { "Unmute" } else { "Mute" }
+      </button>
+    </header>
     <Stage/>
+    <toasts.ToastList/>
   </main>
 }

@@ -1,0 +1,68 @@
+// Connects the synthesizer to the browser's audio, and keeps it in step with the chorus.
+import browser
+import random
+import sound
+import widgets/toasts
+import ../morning
+import ./synth { Synth }
+import ./tones { Tone, tones_of }
+
+const echo_seconds = 2.2
+const echo_volume = 0.5
+
+pub var is_muted = false
+
+// A browser allows sound only after a click or a key press.
+var is_allowed = false
+
+pub fn allow() { @is_allowed = true }
+
+pub fn toggle_mute() { @is_muted = not @is_muted }
+
+fn audible_tones() -> List<Tone?> {
+  if @is_muted { [] } else { tones_of(morning.chorus) }
+}
+
+task play {
+  run while @is_allowed
+
+  if not window.supports("AudioContext") { return apologize() }
+  context = AudioContext()
+  rate = context.sample_rate
+  var (node, synth) =
+    await sound.keep(context, () => Synth(rate), Synth.fill, channels: 2) else return apologize()
+  node.connect(context.destination)
+  add_echo(context, node)
+  loop {
+    _ = await Window.next_frame()
+    tones = audible_tones()
+    await synth.run((edit it) => it.play(tones))
+  }
+}
+
+fn apologize() {
+  toasts.show(
+    "This browser can't play the forest's sound here, but you can still call and watch.",
+    kind: :warning,
+  )
+}
+
+// The trees scatter a sound into noise that dies away.
+fn add_echo(context: AudioContext, source: AudioNode) {
+  length = (context.sample_rate * echo_seconds).to_int_clamped(1, 1_000_000)
+  response = AudioBuffer(length: length, number_of_channels: 2, sample_rate: context.sample_rate)
+  for channel in 0..2 {
+    response.copy_to_channel(Float32Array(dying_noise(length, channel)), channel)
+  }
+
+  echo = ConvolverNode(context, buffer: response)
+  volume = GainNode(context, gain: echo_volume)
+  source.connect(echo)
+  echo.connect(volume)
+  volume.connect(context.destination)
+}
+
+fn dying_noise(length: Int, seed: Int) -> List<F32> {
+  var rng = random.new(seed)
+  List.filled_by(length, i => F32((rng.float() - 0.5) * (-7.0 * F64(i) / F64(length)).exp()))
+}

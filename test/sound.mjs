@@ -1,0 +1,111 @@
+#!/usr/bin/env node
+// Plays the built page in Chromium and listens to what reaches the speakers, which a page test can't.
+import { spawn } from "node:child_process"
+import { once } from "node:events"
+import { mkdtempSync, readFile, rmSync, writeFileSync } from "node:fs"
+import { createServer } from "node:http"
+import { tmpdir } from "node:os"
+import { extname, join } from "node:path"
+import { setTimeout as sleep } from "node:timers/promises"
+
+// This runs in the page, and gives it a function that names the loudest frequency, or 0 in silence.
+function tapSpeakers() {
+  let analyser
+  const connect = AudioNode.prototype.connect
+  AudioNode.prototype.connect = function (target) {
+    if (target instanceof AudioDestinationNode) {
+      analyser ??= new AnalyserNode(this.context, { fftSize: 8192, smoothingTimeConstant: 0 })
+      connect.call(this, analyser)
+    }
+    return connect.call(this, target)
+  }
+  window.loudestHertz = () => {
+    if (!analyser) return 0
+    const decibels = new Float32Array(analyser.frequencyBinCount)
+    analyser.getFloatFrequencyData(decibels)
+    const peak = Math.max(...decibels)
+    return peak < -100 ? 0 : (decibels.indexOf(peak) * analyser.context.sampleRate) / analyser.fftSize
+  }
+}
+
+function serveSite(request, response) {
+  const path = request.url === "/" ? "/index.html" : request.url
+  const type = { ".html": "text/html", ".js": "text/javascript" }[extname(path)] ?? "text/plain"
+  readFile(join(process.env.SITE, path), (error, body) => {
+    response.writeHead(error ? 404 : 200, { "content-type": type }).end(body)
+  })
+}
+
+// Returns a function that sends a DevTools command to a new tab, and waits for its result.
+async function openTab(chromium) {
+  const waiting = []
+  let unread = ""
+  chromium.stdio[4].on("data", (chunk) => {
+    const messages = (unread + chunk).split("\0")
+    unread = messages.pop()
+    for (const { id, result } of messages.map((text) => JSON.parse(text))) waiting[id - 1]?.(result)
+  })
+  const send = (method, params, sessionId) =>
+    new Promise((resolve) => {
+      const id = waiting.push(resolve)
+      chromium.stdio[3].write(JSON.stringify({ id, method, params, sessionId }) + "\0")
+    })
+  const { targetId } = await send("Target.createTarget", { url: "about:blank" })
+  const { sessionId } = await send("Target.attachToTarget", { targetId, flatten: true })
+  return (method, params) => send(method, params, sessionId)
+}
+
+async function listen(send, address) {
+  const run = async (expression) =>
+    (await send("Runtime.evaluate", { expression, userGesture: true }))?.result.value
+  const button = (name) =>
+    `[...document.querySelectorAll("button")].find(it => (it.ariaLabel ?? it.textContent) == "${name}")`
+  const click = (name) => run(`${button(name)}.click()`)
+  const space = (type) => send("Input.dispatchKeyEvent", { type, key: " ", code: "Space" })
+
+  // Waits until the expression has been true for `lasting` milliseconds on end.
+  async function expect(what, expression, lasting = 0) {
+    const deadline = Date.now() + 30_000
+    for (let since = null; Date.now() < deadline; await sleep(50)) {
+      since = (await run(expression)) ? (since ?? Date.now()) : null
+      if (since && Date.now() - since >= lasting) return console.log(`ok: ${what}`)
+    }
+    throw new Error(`expected that ${what}, but heard ${await run("loudestHertz()")} Hz`)
+  }
+
+  await send("Page.enable")
+  await send("Page.addScriptToEvaluateOnNewDocument", { source: `(${tapSpeakers})()` })
+  await send("Page.navigate", { url: address })
+  await expect("the page loads in silence", `!!${button("Mute")} && loudestHertz() == 0`)
+  await run(`document.getElementById("stage").focus()`)
+
+  // The player's voice starts 4250 cents above 55 Hz.
+  await space("keyDown")
+  await expect("the player's call is at 640 Hz", "Math.abs(loudestHertz() - 640) < 8", 500)
+  await space("keyUp")
+
+  // No gap between the animals' calls is as long as four seconds.
+  await click("Mute")
+  await expect("Mute silences the forest", "loudestHertz() == 0", 4000)
+  await click("Unmute")
+  await expect("the animals are heard again", "loudestHertz() > 0")
+}
+
+const profile = mkdtempSync(join(tmpdir(), "dawn-"))
+const flags = ["--headless", "--no-sandbox", "--remote-debugging-pipe", "--disable-background-networking"]
+const chromium = spawn(process.env.CHROME_PATH ?? "chromium", [...flags, `--user-data-dir=${profile}`], {
+  stdio: ["ignore", "ignore", "ignore", "pipe", "pipe"],
+  signal: AbortSignal.timeout(120_000),
+})
+const server = createServer(serveSite).listen(0, "127.0.0.1")
+try {
+  await Promise.all([once(chromium, "spawn"), once(server, "listening")])
+  await listen(await openTab(chromium), `http://127.0.0.1:${server.address().port}/`)
+} catch (error) {
+  if (error.code !== "ENOENT") throw error
+  writeFileSync(process.env.SKIP_FILE, "Chromium isn't installed.")
+} finally {
+  if (chromium.pid && chromium.kill()) await once(chromium, "exit")
+  server.close()
+  rmSync(profile, { recursive: true, force: true, maxRetries: 10 })
+}
