@@ -1,4 +1,5 @@
 // How the page puts numbers and events into words.
+import ./rules/animal { Mood }
 import ./rules/pitch { Pitch, hertz }
 
 pub fn frequency(pitch: Pitch) -> Text {
@@ -7,3 +8,5 @@ pub fn frequency(pitch: Pitch) -> Text {
 }
 
 expect [0, 3600, 6000].map(pitch => frequency(pitch)) == ["55 Hz", "440 Hz", "1.8 kHz"]
+
+pub fn mood(of: Mood) -> Text { of.name.replace("_", " ") }

@@ -5,6 +5,7 @@ import ../rules/register { Register, register_of }
 import ../words
 import ./paths { percent_up }
 import ./picture { Picture }
+import ./vines { Vines }
 
 pub view Stage() {
   <div
@@ -27,6 +28,7 @@ pub view Stage() {
       <Registers/>
       <Aim/>
     </div>
+    <Vines/>
   </div>
 }
 
