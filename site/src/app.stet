@@ -2,6 +2,7 @@
 import widgets/toasts
 import ./morning
 import ./sound/speaker
+import ./views/guide
 import ./views/scenery { Scenery }
 import ./views/stage { Stage }
 
@@ -15,6 +16,8 @@ view Page() {
       </button>
     </header>
     <Stage/>
+    <guide.Caption/>
+    <guide.Cards/>
     <toasts.ToastList/>
   </main>
 }

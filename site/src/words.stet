@@ -1,6 +1,12 @@
 // How the page puts numbers and events into words.
 import ./rules/animal { Mood }
+import ./rules/chorus { Chorus }
+import ./rules/likeness { Difference, differences, most_alike }
 import ./rules/pitch { Pitch, hertz }
+import ./rules/player_call { PlayerCall }
+import ./rules/register { register_of }
+import ./rules/shape { Shape }
+import ./rules/species { Species }
 
 pub fn frequency(pitch: Pitch) -> Text {
   value = hertz(pitch).round()
@@ -10,3 +16,56 @@ pub fn frequency(pitch: Pitch) -> Text {
 expect [0, 3600, 6000].map(pitch => frequency(pitch)) == ["55 Hz", "440 Hz", "1.8 kHz"]
 
 pub fn mood(of: Mood) -> Text { of.name.replace("_", " ") }
+
+pub fn seconds(milliseconds: Int) -> Text { "{(F64(milliseconds) / 1000.0).to_fixed(1)} s" }
+
+pub fn range(species: Species) -> Text {
+  "{frequency(species.lowest_pitch())} to {frequency(species.highest_pitch())}"
+}
+
+pub table how_to_draw(shape: Shape) -> Str {
+  :level    => "keep level"
+  :rising   => "slide up"
+  :falling  => "slide down"
+  :arch     => "go up then down"
+  :dip      => "go down then up"
+  :wavering => "wobble up and down"
+}
+
+// Says what the player's latest call was, and what came of it. If nobody answered, the advice is
+// for the animal that they're studying, or else for the one that they came closest to.
+pub fn latest_call(chorus: Chorus, studied: Species?) -> Text? {
+  call = try chorus.player_calls.last()
+  number = chorus.player_calls.size - 1
+  outcome = match chorus.answerers.get(number) {
+    some(species) if chorus.animal(species).has_answered(number) =>
+      "The {species.title} answered you!"
+    some(species) => "The {species.title} heard that…"
+    none => advice(call, studied else try most_alike(call, Species.all))
+  }
+
+  "{describe(call)} {outcome}"
+}
+
+fn describe(call: PlayerCall) -> Text {
+  "Your {call.shape().adjective} {register_of(call.average_pitch()).name} lasted {seconds(max(call.length(), 100))}."
+}
+
+fn advice(call: PlayerCall, species: Species) -> Text {
+  remedies = differences(call, species).map(difference => remedy(difference, species))
+  if remedies.is_empty() {
+    return "That's the {species.title}'s call, but it was asleep."
+  }
+
+  "For the {species.title}: {remedies.join(", ")}."
+}
+
+fn remedy(difference: Difference, species: Species) -> Text {
+  match difference {
+    :too_low => "call higher"
+    :too_high => "call lower"
+    :other_shape => how_to_draw(species.shape)
+    :too_short => "take longer"
+    :too_long => "be quicker"
+  }
+}

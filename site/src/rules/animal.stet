@@ -77,6 +77,8 @@ pub fn Animal.has_answered(self, player_call: Int) -> Bool {
   @calls.any(call => call.answers(player_call))
 }
 
+pub fn Animal.answer_count(self) -> Int { @calls.count(call => call.answer is not none) }
+
 pub spec fn Animal.has_taken_up(self, player_call: Int) -> Bool {
   @owes_answer(player_call) or any call in @calls { call.answers(player_call) }
 }

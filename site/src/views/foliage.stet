@@ -64,7 +64,9 @@ pub fn undergrowth(seed: Int) -> Text {
   var rng = random.new(seed), path = ""
   for x in [40.0, 380.0, 800.0, 1180.0, 1540.0] {
     for lean in [-0.9, -0.4, 0.3, 0.8] {
-      path.add(frond(x, 850.0, lean + between(edit rng, -0.15, 0.15), between(edit rng, 170.0, 270.0)))
+      path.add(
+        frond(x, 850.0, lean + between(edit rng, -0.15, 0.15), between(edit rng, 170.0, 270.0))
+      )
     }
   }
 
@@ -95,6 +97,9 @@ fn frond(root_x: F64, root_y: F64, lean: F64, length: F64) -> Text {
 // Dots in the upper sky, for a round pen.
 pub fn stars(seed: Int, count: Int) -> Text {
   var rng = random.new(seed), path = ""
-  for _ in 0..count { path.add("M{point(between(edit rng, 0.0, scene_width), 450.0 * rng.float().powi(2))} h0") }
+  for _ in 0..count {
+    path.add("M{point(between(edit rng, 0.0, scene_width), 450.0 * rng.float().powi(2))} h0")
+  }
+
   path
 }

@@ -2,6 +2,7 @@
 import ../rules/call { Call }
 import ../rules/pitch { middle_of, pitch_count }
 import ../rules/player_call { PlayerCall }
+import ../rules/shape { Shape }
 import ../rules/timing { step_length }
 
 // How far a ribbon reaches above and below its pitch when it's loudest.
@@ -70,4 +71,13 @@ pub fn moves_between(calls: [Call]) -> Text {
 fn swerve(start: Int, from: Int, end: Int, to: Int) -> Text {
   middle = (start + end) / 2
   "M{point(start, from)} C{point(middle, from)} {point(middle, to)} {point(end, to)}"
+}
+
+// A shape by itself, in a box of 200 by 100.
+pub fn sketch(shape: Shape) -> Text {
+  points = List.filled_by(
+    51,
+    i => "{4 * i},{(100.0 - 100.0 * shape.height_at(F64(i) / 50.0)).round_to(1)}",
+  )
+  "M{points.join(" ")}"
 }

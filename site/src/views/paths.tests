@@ -19,3 +19,7 @@ test "only a change of band is drawn as a move" {
   expect moves_between([croak(3, 0), croak(3, 2100), croak(5, 5000)])
     == "M3000,6750 C4000,6750 4000,5750 5000,5750"
 }
+
+test "a rising shape is sketched from the bottom left to the top right" {
+  expect sketch(:rising).starts_with("M0,100 4,98 ") and sketch(:rising).ends_with(" 200,0")
+}

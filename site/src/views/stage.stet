@@ -3,6 +3,7 @@ import ../controls
 import ../rules/pitch { bottom_of, top_of }
 import ../rules/register { Register, register_of }
 import ../words
+import ./guide { Lesson }
 import ./paths { percent_up }
 import ./picture { Picture }
 import ./vines { Vines }
@@ -26,6 +27,7 @@ pub view Stage() {
     <div class="past">
       <Picture/>
       <Registers/>
+      <Lesson/>
       <Aim/>
     </div>
     <Vines/>

@@ -1,0 +1,100 @@
+.caption {
+  display: grid;
+  place-content: center;
+  min-height: 3rem;
+  margin: 0;
+  padding: 0 1rem;
+  text-align: center;
+  font: 1.1rem/1.2 var(--font-heading);
+}
+
+.cards { display: grid; grid-template-columns: repeat(8, minmax(0, 1fr)); gap: 0.5rem; padding: 0 1rem 1rem }
+
+.animal {
+  position: relative;
+  display: flex;
+  align-items: center;
+  justify-content: center;
+  gap: 0.5rem;
+  padding: 0.5rem;
+  border: 1px solid rgb(255 255 255 / 0.1);
+  border-radius: var(--radius);
+  background: rgb(255 255 255 / 0.04);
+  cursor: pointer;
+}
+
+.animal:hover { background: rgb(255 255 255 / 0.09) }
+.animal.answered { border-color: color-mix(in srgb, var(--gold) 55%, transparent) }
+.animal[aria-pressed="true"] { border-color: var(--voice); background: color-mix(in srgb, var(--voice) 16%, transparent) }
+
+.portrait { flex: none; width: min(2.5rem, 100%) }
+.about { flex: 1; display: grid; gap: 2px; min-width: 0; text-align: left; white-space: nowrap }
+.about strong { font: 500 0.9rem/1.15 var(--font-heading) }
+.about small { display: flex; align-items: center; gap: 0.35rem; font-size: 0.7rem; color: var(--dim) }
+
+path { fill: none; stroke: var(--voice); stroke-linecap: round; stroke-linejoin: round }
+.tune { flex: none; width: 18px; height: 9px; overflow: visible; stroke-width: 18 }
+
+.patience { height: 2px; background: var(--voice); opacity: 0 }
+.patience.waiting { opacity: 1 }
+
+.seal {
+  position: absolute;
+  inset: -7px -4px auto auto;
+  display: grid;
+  place-content: center;
+  width: 19px;
+  height: 19px;
+  border-radius: 50%;
+  font-size: 0.75rem;
+  color: var(--night);
+  background: var(--gold);
+}
+
+.lesson {
+  position: absolute;
+  inset-inline: 2.2rem 0;
+  border-block: 1px dashed color-mix(in srgb, var(--voice) 65%, transparent);
+  background: linear-gradient(to right, rgb(6 13 20 / 0.85), rgb(6 13 20 / 0.75) 55%, rgb(6 13 20 / 0.1) 80%);
+  pointer-events: none;
+}
+
+.lesson p { position: absolute; inset: 0 64% 0 1rem; display: grid; align-content: center; gap: 0.3rem; margin: 0 }
+.lesson strong { font: 500 1.2rem/1.2 var(--font-heading); color: var(--voice) }
+.lesson small { color: var(--dim) }
+.lesson svg { position: absolute; left: 36%; top: 15%; width: 28%; height: 70%; stroke-width: 4 }
+.track { stroke-dasharray: 0 9; stroke-opacity: 0.7 }
+.pace { stroke: var(--cream); stroke-dasharray: 1 2; animation: trace linear infinite }
+
+/* The stroke is drawn in the first half, which is as long as the animal's call. */
+@keyframes trace {
+  0% { stroke-dashoffset: 1 }
+  50% { stroke-dashoffset: 0; opacity: 1 }
+  100% { stroke-dashoffset: 0; opacity: 0 }
+}
+
+@media (prefers-reduced-motion: reduce) {
+  .pace { animation-name: none }
+}
+
+@media (width < 1240px) {
+  .animal { flex-direction: column; gap: 0.2rem; padding: 0.35rem 0.2rem }
+  .about { justify-items: center }
+  .about strong { font-size: 0.82rem }
+}
+
+@media (width < 820px), (height < 560px) {
+  .caption { min-height: 2.6rem; font-size: 0.9rem }
+  .cards { gap: 0.25rem; padding: 0 0.5rem 0.5rem }
+  .about { display: none }
+  .portrait { width: min(2rem, 100%) }
+  .lesson strong { font-size: 0.9rem }
+  .lesson small { font-size: 0.7rem; line-height: 1.2 }
+}
+
+@media (width < 600px) {
+  .caption { min-height: 3.6rem }
+  .lesson { background: rgb(6 13 20 / 0.7) }
+  .lesson p { inset: 0 40% 0 0.4rem }
+  .lesson svg { left: 61%; width: 37% }
+}

@@ -1,0 +1,47 @@
+import test_tabs { css, wait }
+import ../playing { begin, draw, height_of, stage }
+
+with test_tabs
+
+const caption = css(".caption")
+
+test "a card opens its lesson, and closes it again" {
+  tab = begin()
+  tab.click("Thimble Bat")
+  tab.click("Moss Owl")
+  expect tab.texts(css(".lesson p > *")) == [
+    "Moss Owl: slide down for 1.4 s",
+    "Its range is 131 Hz to 554 Hz. It waits up to 5.0 s for a gap.",
+  ]
+  expect tab.is_focused(stage)
+
+  lesson = tab.bounding_box(css(".lesson"))
+  top = lesson.y - tab.bounding_box(stage).y
+  expect top.is_near(height_of(tab, 4000), 1.0)
+  expect (top + lesson.height).is_near(height_of(tab, 1500), 1.0)
+
+  tab.click("Moss Owl")
+  expect tab.count(css(".lesson")) == 0
+}
+
+test "following the caption's advice gets an answer, and a seal on that animal's card alone" {
+  tab = begin()
+  tab.click("Moss Owl")
+  wait(2s)
+  draw(tab, [5000], 300ms)
+  expect tab.has_text(caption, "For the Moss Owl: call lower, slide down, take longer.")
+  expect tab.count(css(".seal")) == 0
+
+  draw(tab, [3400, 3000, 2600, 2200], 1200ms)
+  wait(2s)
+  expect tab.texts(caption) == ["Your falling hoot lasted 1.2 s. The Moss Owl answered you!"]
+  expect tab.count(css(".seal")) == 1 and tab.is_visible("Moss Owl, has answered you")
+  expect tab.count(css(".answer-link")) == 1 and tab.count(css(".voice-owl .answer")) == 1
+}
+
+test "the cards say what each animal is doing" {
+  tab = begin()
+  wait(2200ms)
+  expect tab.texts(css(".animal small"))
+    == ["asleep", "calling", "resting", "asleep", "asleep", "asleep", "asleep", "asleep"]
+}
