@@ -24,3 +24,5 @@ h1, h2 { font-weight: 500 }
 .voice-wren { --voice: #ff8fbe }
 .voice-bat { --voice: #8fb2ff }
 .voice-cicada { --voice: #66ece6 }
+
+dialog h2 { font-size: 1.7rem; outline: none }

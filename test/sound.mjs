@@ -76,8 +76,9 @@ async function listen(send, address) {
   await send("Page.enable")
   await send("Page.addScriptToEvaluateOnNewDocument", { source: `(${tapSpeakers})()` })
   await send("Page.navigate", { url: address })
-  await expect("the page loads in silence", `!!${button("Mute")} && loudestHertz() == 0`)
-  await run(`document.getElementById("stage").focus()`)
+  await expect("the page loads in silence", `!!${button("Join the chorus")} && loudestHertz() == 0`)
+  await click("Join the chorus")
+  await expect("the forest has the focus", `document.activeElement.id == "stage"`)
 
   // The player's voice starts 4250 cents above 55 Hz.
   await space("keyDown")
@@ -89,6 +90,8 @@ async function listen(send, address) {
   await expect("Mute silences the forest", "loudestHertz() == 0", 4000)
   await click("Unmute")
   await expect("the animals are heard again", "loudestHertz() > 0")
+  await click("Pause")
+  await expect("Pause silences the forest", "loudestHertz() == 0", 500)
 }
 
 const profile = mkdtempSync(join(tmpdir(), "dawn-"))

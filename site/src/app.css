@@ -1,10 +1,3 @@
-.forest {
-  position: relative;
-  isolation: isolate;
-  display: grid;
-  grid-template: auto minmax(240px, 1fr) / minmax(0, 1fr);
-  min-height: 100dvh;
-  overflow: clip;
-  color: var(--cream);
-  background: var(--night);
-}
+.forest { position: relative; isolation: isolate; overflow: clip; color: var(--cream); background: var(--night) }
+.game { display: grid; grid-template: auto minmax(200px, 1fr) auto / minmax(0, 1fr); min-height: 100dvh }
+.unseen { visibility: hidden }

@@ -1,23 +1,34 @@
 // A Gap in the Dawn: a forest chorus that rearranges itself around the player.
 import widgets/toasts
+import widgets/tooltips
+import ./commands
 import ./morning
-import ./sound/speaker
 import ./views/guide
+import ./views/help { Help }
+import ./views/report
 import ./views/scenery { Scenery }
 import ./views/stage { Stage }
+import ./views/top_bar { TopBar }
+import ./views/welcome { Welcome }
 
 view Page() {
-  <main class="forest dark" on.pointerup={speaker.allow()} on.keydown={speaker.allow()}>
+  live is_welcoming = morning.phase == :welcome
+
+  <main class="forest dark" on.keydown={commands.press(event)}>
     <Scenery daylight={morning.daylight}/>
-    <header>
-      <h1>"A Gap in the Dawn"</h1>
-      <button on.click={speaker.toggle_mute()}>
-        if speaker.is_muted { "Unmute" } else { "Mute" }
-      </button>
-    </header>
-    <Stage/>
-    <guide.Caption/>
-    <guide.Cards/>
+    <div class="game" inert={@is_welcoming}>
+      <div class.unseen={@is_welcoming}><TopBar/></div>
+      <Stage/>
+      <div class.unseen={@is_welcoming}><guide.Caption/><guide.Cards/></div>
+    </div>
+    match morning.phase {
+      :welcome => <Welcome/>
+      :playing => {}
+      :paused => <report.Paused/>
+      :reading_help => <Help/>
+      :finished => <report.Sunrise/>
+    }
+    <tooltips.Tooltips/>
     <toasts.ToastList/>
   </main>
 }

@@ -1,14 +1,61 @@
-import test_tabs { css, open_tab, wait }
+import test_tabs { css, open_tab, role, wait }
+import ./playing { begin, is_calling, stage }
 
 with test_tabs
 
-test "the owl's first call is drawn where and when it sounded, and scrolls out of the picture" {
+const countdown = role(:timer)
+
+test "the welcome shows all eight animals calling, and joining starts from daybreak" {
   tab = open_tab("/")
-  tab.set_frame_rate(5)
-  first_hoot = css(`.voice-owl .ribbon[d^="M400,5501 "][d*=" 1800,6000 "]`)
+  expect tab.count(css(".scroll > g:has(.ribbon)")) == 8
+  expect not tab.is_visible("Pause")
+  tab.click("Join the chorus")
+  expect tab.is_visible("Pause") and tab.is_focused(stage) and not is_calling(tab)
   expect tab.count(css(".ribbon")) == 0
+  expect tab.texts(css("header p")) == ["0 of 8 answered", "Sunrise in 4:00"]
+}
+
+test "an interruption ends the call and stops the clock, until play resumes" {
+  tab = begin()
+  wait(1500ms)
+  tab.key_down("space")
+  expect is_calling(tab)
+  match each("p", "?", "hide") {
+    "hide" => {
+      tab.hide()
+      tab.show()
+    }
+    key => tab.press(key)
+  }
+
   wait(3s)
-  expect tab.count(css(".ribbon")) == 2 and tab.count(first_hoot) == 1
-  wait(30s)
-  expect tab.count(first_hoot) == 0
+  expect not is_calling(tab) and tab.count(css("dialog")) == 1
+  tab.press("escape")
+  tab.key_up("space")
+  expect tab.texts(countdown) == ["Sunrise in 3:59"] and tab.is_focused(stage)
+  wait(2s)
+  expect tab.texts(countdown) == ["Sunrise in 3:57"]
+}
+
+test "the buttons pause, mute and help, and then give the keys back to the forest" {
+  tab = begin()
+  tab.click("Unmute")
+  expect not tab.is_visible("Unmute")
+  tab.press("m")
+  expect tab.is_visible("Unmute")
+  for (open, close) in [("Pause", "Resume"), ("How to play", "Back to the forest")] {
+    tab.click(open)
+    tab.click(close)
+    expect tab.count(css("dialog")) == 0 and tab.is_focused(stage)
+  }
+}
+
+test "starting over forgets the player's calls" {
+  tab = begin()
+  tab.press("space")
+  wait(2s)
+  expect tab.count(css(".voice-player .ribbon")) == 1
+  tab.click("Pause")
+  tab.click("Start over")
+  expect tab.count(css(".ribbon")) == 0 and tab.texts(countdown) == ["Sunrise in 4:00"]
 }

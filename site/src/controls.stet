@@ -80,3 +80,11 @@ task glide {
     last_frame = frame
   }
 }
+
+// Whenever play starts or resumes, the keys go to the forest and not to the last button pressed.
+task focus_stage {
+  run while morning.phase == :playing
+
+  await next_draw()
+  Window.focus("stage")
+}

@@ -3,10 +3,12 @@ import test_tabs { BrowserTab, css, open_tab, wait }
 
 pub const stage = css("#stage")
 
-// Opens the page at daybreak, with few frames so that long waits are quick.
+// Opens the page at daybreak, with few frames so that long waits are quick. It's muted, since only
+// Chromium has audio.
 pub fn begin() -> BrowserTab {
   tab = open_tab("/")
   tab.set_frame_rate(10)
+  tab.click("Join muted")
   tab
 }
 

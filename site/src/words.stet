@@ -69,3 +69,11 @@ fn remedy(difference: Difference, species: Species) -> Text {
     :too_long => "be quicker"
   }
 }
+
+// A countdown shows 0:00 only when it's over, so this rounds up.
+pub fn clock(milliseconds: Int) -> Text {
+  total = milliseconds.ceil_div(1000)
+  "{total / 60}:{(total % 60).zero_pad(2)}"
+}
+
+expect [0, 20, 61_000, 240_000].map(clock) == ["0:00", "0:01", "1:01", "4:00"]

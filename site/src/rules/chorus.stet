@@ -45,6 +45,9 @@ pub fn Chorus.animal(self, species: Species) -> read Animal { @animals[Int(speci
 
 pub fn Chorus.is_over(self) -> Bool { @now >= sunrise }
 
+// How many of the animals have answered the player.
+pub fn Chorus.answering_count(self) -> Int { @animals.count(animal => animal.answer_count() > 0) }
+
 // The player has one voice, so this does nothing in the middle of a call.
 pub fn Chorus.start_call(edit self, pitch: Pitch) {
   if @voice is none and not @is_over() { @voice = PlayerCall(@now, pitch) }

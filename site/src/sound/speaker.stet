@@ -12,22 +12,39 @@ const echo_volume = 0.5
 
 pub var is_muted = false
 
-// A browser allows sound only after a click or a key press.
-var is_allowed = false
+var is_awake = false
+var audio: AudioContext? = none
 
-pub fn allow() { @is_allowed = true }
+live is_audible = morning.phase == :playing and not @is_muted
+
+pub fn set_muted(muted: Bool) { @is_muted = muted }
 
 pub fn toggle_mute() { @is_muted = not @is_muted }
 
+// A browser lets sound start only after a click, and a phone may suspend it while the page is
+// hidden. So this runs each time that the player begins, resumes or unmutes.
+task wake {
+  run while @is_audible
+
+  if not @is_awake {
+    @is_awake = true
+    if window.supports("AudioContext") { @audio = AudioContext() } else { apologize() }
+  }
+
+  context = @audio else return
+  if context.state != :running {
+    await context.resume() catch _ { apologize() }
+  }
+}
+
 fn audible_tones() -> List<Tone?> {
-  if @is_muted { [] } else { tones_of(morning.chorus) }
+  if @is_audible { tones_of(morning.chorus) } else { [] }
 }
 
 task play {
-  run while @is_allowed
+  run while @audio is not none
 
-  if not window.supports("AudioContext") { return apologize() }
-  context = AudioContext()
+  context = @audio else return
   rate = context.sample_rate
   var (node, synth) =
     await sound.keep(context, () => Synth(rate), Synth.fill, channels: 2) else return apologize()

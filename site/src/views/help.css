@@ -1,0 +1,10 @@
+.help { width: min(36rem, 100vw - 1rem); max-width: none }
+
+ul { display: grid; gap: 0.55rem; padding: 0 }
+li { display: flex; align-items: center; gap: 1rem; margin: 0 }
+svg { flex: none; width: 48px; fill: none; stroke: #63dd94; stroke-linecap: round }
+
+.voice { stroke: var(--cream); stroke-width: 4 }
+.haze { stroke: rgb(255 226 168 / 0.3); stroke-width: 18; stroke-linecap: butt }
+.wait { stroke-width: 3; stroke-dasharray: 0 9 }
+.answer { stroke: var(--gold); stroke-width: 2 }

@@ -1,0 +1,24 @@
+// The first screen, which lies over a forest that's already calling.
+import icons { Icon }
+import ../morning
+import ../sound/speaker
+
+fn join(is_muted: Bool = false) {
+  speaker.set_muted(is_muted)
+  morning.begin()
+}
+
+pub view Welcome() {
+  <div class="welcome">
+    <h1>"A Gap "<em>"in the"</em>" Dawn"</h1>
+    <p>
+      "Eight animals share the morning air, each at a pitch of its own. Roar or whistle among them, and they'll shift their calls to be heard around you."
+    </p>
+    <p>"Call like one of them, and it answers. Can you hear back from all eight before sunrise?"</p>
+    <div class="row">
+      <button class="join" autofocus on.click={join()}>"Join the chorus"</button>
+      <button class="ghost" on.click={join(is_muted: true)}>"Join muted"</button>
+    </div>
+    <small><Icon name={icons.headphones}/>"Best with headphones. A dawn lasts four minutes."</small>
+  </div>
+}
