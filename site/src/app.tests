@@ -7,7 +7,7 @@ const countdown = role(:timer)
 
 test "the welcome shows all eight animals calling, and joining starts from daybreak" {
   tab = open_tab("/")
-  expect tab.count(css(".scroll > g:has(.ribbon)")) == 8
+  expect tab.count(css(".scroll svg > g:has(.ribbon)")) == 8
   expect not tab.is_visible("Pause")
   tab.click("Join the chorus")
   expect tab.is_visible("Pause") and tab.is_focused(stage) and not is_calling(tab)

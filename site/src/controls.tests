@@ -31,7 +31,10 @@ test "a call leaves a haze in its own band and the two beside it, which fades" {
   tab = begin()
   draw(tab, [4250], 200ms)
   expect tab.count(css(".habit")) == 3
-  expect [3500, 4000, 4500].all(y => tab.count(css(".habit[y='{y}']")) == 1)
+  expect (tab.bounding_boxes(css(".habit"))[1].y - tab.bounding_box(stage).y).is_near(
+    height_of(tab, 4500),
+    1.0,
+  )
   wait(12s)
   expect tab.count(css(".habit")) == 0
 }

@@ -64,7 +64,7 @@ path { fill: none; stroke: var(--voice); stroke-linecap: round; stroke-linejoin:
 .lesson small { color: var(--dim) }
 .lesson svg { position: absolute; left: 36%; top: 15%; width: 28%; height: 70%; stroke-width: 4 }
 .track { stroke-dasharray: 0 9; stroke-opacity: 0.7 }
-.pace { stroke: var(--cream); stroke-dasharray: 1 2; animation: trace linear infinite }
+.pace { stroke: var(--cream); stroke-dasharray: 1 2; animation: trace linear 20 }
 
 /* The stroke is drawn in the first half, which is as long as the animal's call. */
 @keyframes trace {
@@ -94,7 +94,7 @@ path { fill: none; stroke: var(--voice); stroke-linecap: round; stroke-linejoin:
 
 @media (width < 600px) {
   .caption { min-height: 3.6rem }
-  .lesson { background: rgb(6 13 20 / 0.7) }
+  .lesson { background: linear-gradient(to right, rgb(6 13 20 / 0.9) 50%, rgb(6 13 20 / 0.2) 75%) }
   .lesson p { inset: 0 40% 0 0.4rem }
   .lesson svg { left: 61%; width: 37% }
 }

@@ -2,45 +2,44 @@
 import ../morning
 import ../rules/animal { Animal }
 import ../rules/call { Call }
-import ../rules/pitch { band_count, band_height, pitch_count }
+import ../rules/pitch { band_count, pitch_count }
 import ../rules/player_call { PlayerCall }
 import ../rules/habits
 import ./paths
 
 const span = 20_000
+const redraw_every = 2000
 
 live left_edge = morning.chorus.now - span
 
 pub view Picture() {
-  <div class="picture">
-    <svg viewBox="0 0 {span} {pitch_count}" preserveAspectRatio="none" aria-hidden="true">
-      <Habits/>
-      for line in 0..=band_count { <path class="rule" d="M0,{line * band_height} H{span}"/> }
-      <g class="scroll" transform="translate({(F64(span) - morning.time).to_fixed(1)})">
-        for animal in morning.chorus.animals key animal.species { <Part animal={animal}/> }
-        <PlayerPart/>
-      </g>
-    </svg>
+  <div class="picture" aria-hidden="true">
+    for band in 0..band_count { <Lane habit={morning.chorus.habits.strength(band)}/> }
+    <Scroll/>
   </div>
 }
 
-// A haze over each band, as thick as the player's habit of calling there.
-view Habits() {
-  <linearGradient id="habit-haze">
-    <stop offset="0.2" stop-color="#ffe2a8" stop-opacity="0"/>
-    <stop offset="1" stop-color="#ffe2a8" stop-opacity="0.3"/>
-  </linearGradient>
-  for band in 0..band_count {
-    strength = F64(morning.chorus.habits.strength(band)) / F64(habits.strongest)
-    if strength == 0.0 { continue }
-    <rect
-      class="habit"
-      y={paths.y_of((band + 1) * band_height)}
-      width={span}
-      height={band_height}
-      opacity={strength.round_to(2)}
-    />
-  }
+// One band, with a haze as thick as the player's habit of calling there.
+view Lane(habit: habits.Strength) {
+  <div class="lane">
+    if habit > 0 {
+      <div class="habit" style.opacity={(F64(habit) / F64(habits.strongest)).round_to(2)}></div>
+    }
+  </div>
+}
+
+// Moving an SVG's contents lays them all out again. So they move only once in a while, and in
+// between the whole element slides.
+view Scroll() {
+  live right_edge = morning.chorus.now / redraw_every * redraw_every
+  live slide = 100.0 * (F64(@right_edge) - morning.time) / F64(span)
+
+  <div class="scroll" style.translate="{@slide.round_to(3)}%">
+    <svg viewBox="{@right_edge - span} 0 {span} {pitch_count}" preserveAspectRatio="none">
+      for animal in morning.chorus.animals key animal.species { <Part animal={animal}/> }
+      <PlayerPart/>
+    </svg>
+  </div>
 }
 
 view PlayerPart() {
