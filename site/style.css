@@ -25,4 +25,6 @@ h1, h2 { font-weight: 500 }
 .voice-bat { --voice: #8fb2ff }
 .voice-cicada { --voice: #66ece6 }
 
-dialog h2 { font-size: 1.7rem; outline: none }
+dialog { --popover: #101828; background: var(--popover) }
+
+dialog h2 { font: 500 1.8rem/1.2 var(--font-heading); outline: none }

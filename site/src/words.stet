@@ -4,7 +4,7 @@ import ./rules/chorus { Chorus }
 import ./rules/likeness { Difference, differences, most_alike }
 import ./rules/pitch { Pitch, hertz }
 import ./rules/player_call { PlayerCall }
-import ./rules/register { register_of }
+import ./rules/register { Register, register_of }
 import ./rules/shape { Shape }
 import ./rules/species { Species }
 
@@ -77,3 +77,24 @@ pub fn clock(milliseconds: Int) -> Text {
 }
 
 expect [0, 20, 61_000, 240_000].map(clock) == ["0:00", "0:01", "1:01", "4:00"]
+
+pub fn summary(chorus: Chorus) -> Text {
+  calls = chorus.player_calls
+  if calls.is_empty() {
+    return "You only listened, so the forest had the air to itself."
+  }
+
+  favorite =
+    Register.all.max_by(register => time_in(register, calls)) else panic("there are four registers")
+  answered = match chorus.answering_count() {
+    0 => "Nobody answered you."
+    count if count == Species.all.size => "Every animal answered you. You're one of the chorus now!"
+    count => "{count} of the {Species.all.size} animals answered you."
+  }
+
+  "You made {calls.size.with_noun("call", "calls")}, and liked best to {favorite.name}. {answered}"
+}
+
+fn time_in(register: Register, calls: [PlayerCall]) -> Int {
+  calls.sum(call => call.pitches.count(pitch => register_of(pitch) == register))
+}

@@ -29,3 +29,16 @@ test "a good imitation of a sleeper says why it got no answer" {
   expect latest_call(after_level_call(7100, 2000), none)
     == "Your level whine lasted 2.0 s. That's the Glass Cicada's call, but it was asleep."
 }
+
+test "the player's favorite register is the one they spent longest in" {
+  var chorus = after_level_call(1700, 900)
+  for start in [5000, 6000] {
+    chorus.advance_to(start)
+    chorus.start_call(6000)
+    chorus.advance_to(start + 300)
+    chorus.end_call()
+  }
+
+  expect summary(chorus)
+    == "You made 3 calls, and liked best to roar. 1 of the 8 animals answered you."
+}

@@ -81,3 +81,26 @@ pub fn sketch(shape: Shape) -> Text {
   )
   "M{points.join(" ")}"
 }
+
+// A level dash for each call.
+pub fn dashes(calls: [Call]) -> Text {
+  calls.map(call => "M{point(call.start, middle_of(call.band))} H{call.end}").join("")
+}
+
+// The lines that join those dashes.
+pub fn course(calls: [Call]) -> Text {
+  var path = ""
+  for i, call in calls {
+    next = calls.get(i + 1) else break
+    path.add(swerve(call.end, middle_of(call.band), next.start, middle_of(next.band)))
+  }
+
+  path
+}
+
+// One of the player's calls, as a plain line.
+pub fn stroke(call: PlayerCall) -> Text {
+  var path = "M"
+  for i, pitch in call.pitches { path.add("{point(call.start + i * step_length, pitch)} ") }
+  "{path}H{call.end()}"
+}

@@ -23,3 +23,18 @@ test "only a change of band is drawn as a move" {
 test "a rising shape is sketched from the bottom left to the top right" {
   expect sketch(:rising).starts_with("M0,100 4,98 ") and sketch(:rising).ends_with(" 200,0")
 }
+
+test "the chart has a dash for each call, and a line between each two" {
+  calls = [croak(3, 0), croak(1, 2100)]
+  expect dashes(calls) == "M0,6750 H900M2100,7750 H3000"
+  expect course(calls) == "M900,6750 C1500,6750 1500,7750 2100,7750"
+}
+
+test "the player's call is drawn at its own times and pitches, and linked to its answer" {
+  var call = PlayerCall(1000, 500)
+  call.hold()
+  call.bend(2500)
+  expect stroke(call) == "M1000,8000 1020,6000 H1040"
+  expect player_ribbon(call) == "M1000,7985 1020,5985 1020,6015 1000,8015Z"
+  expect link(call, croak(3, 1440)) == "M1040,6000 C1240,6000 1240,6750 1440,6750"
+}

@@ -1,13 +1,19 @@
-// The dialogs for a pause and for the end of the morning.
+// The dialogs for a pause and for the end of the morning, which show how the chorus has fared.
+import extra/data_table { column }
 import widgets/dialog
 import ../morning
+import ../rules/tally { Tally }
+import ../words
+import ./chart { Chart }
+import ./figures { Figure }
 
 pub view Paused() {
   <dialog.Dialog class="report" aria-label="Paused" on.close={morning.resume()}>
-    <h2>"The morning so far"</h2>
+    <h2 tabindex="-1" autofocus>"The morning so far"</h2>
+    <Report/>
     <footer>
       <button on.click={morning.begin()}>"Start over"</button>
-      <button class="primary" autofocus on.click={morning.resume()}>"Resume"</button>
+      <button class="primary" on.click={morning.resume()}>"Resume"</button>
     </footer>
   </dialog.Dialog>
 }
@@ -16,6 +22,44 @@ pub view Paused() {
 pub view Sunrise() {
   <dialog.AlertDialog class="report" aria-label="Sunrise" on.close={morning.show_welcome()}>
     <h2 tabindex="-1" autofocus>"The sun is up"</h2>
+    <Report/>
     <footer><button class="primary" on.click={morning.begin()}>"Another dawn"</button></footer>
   </dialog.AlertDialog>
+}
+
+view Report() {
+  <p class="summary">{words.summary(morning.chorus)}</p>
+  <div class="findings">
+    <Chart chorus={morning.chorus}/>
+    <Tallies/>
+  </div>
+}
+
+view Tallies() {
+  live columns = [
+    column("species", "Animal", sortable: false),
+    column("calls", "Calls", numeric: true),
+    column("moves", "Moves", numeric: true),
+    column("drownings", "Cut off", numeric: true),
+    column("waited", "Waited", numeric: true),
+    column("answers", "Answers", numeric: true),
+  ]
+
+  // The highest voice comes first, as it does in the chart.
+  live tallies =
+    morning.chorus.animals.map(animal => Tally(animal.species, animal.calls)).reversed()
+  live table = data_table.table(@tallies, tally => tally.species.name, @columns)
+
+  <data_table.Table table={@table} label="Each animal's morning" class="tallies" cards={false}>
+    view cell(tally, field) {
+      match field {
+        "species" => <span class="who">
+          <span><Figure species={tally.species}/></span>
+          <span class="name">{tally.species.title}</span>
+        </span>
+        "waited" => "{words.seconds(tally.waited)}"
+        else => "{@table.cell_text(tally, field)}"
+      }
+    }
+  </data_table.Table>
 }

@@ -1,0 +1,45 @@
+import test_tabs { css, wait }
+import ../playing { begin, draw, is_calling }
+
+with test_tabs
+
+test "a pause before anyone has called has nothing to count" {
+  tab = begin()
+  tab.click("Pause")
+  expect tab.texts(css(".summary")) == ["You only listened, so the forest had the air to itself."]
+  expect tab.texts(css("tr:has(.voice-owl) td")) == ["Moss Owl", "0", "0", "0", "0.0 s", "0"]
+}
+
+test "a pause shows that the owl was drowned out, moved and answered" {
+  tab = begin()
+  wait(600ms)
+  draw(tab, [2950, 2550], 1s)
+  wait(1500ms)
+  expect tab.texts(css("#answered")) == ["1 of 8 answered"]
+  tab.click("Pause")
+  expect tab.texts(css("tr:has(.voice-owl) td")) == ["Moss Owl", "2", "1", "1", "0.0 s", "1"]
+  expect tab.texts(css("tr:has(.voice-toad) td")) == ["Barrel Toad", "1", "0", "0", "0.0 s", "0"]
+
+  // It called in band 5. It answered in band 7, since the toad was calling in band 3.
+  expect tab.count(css(`.voice-owl .dashes[d^="M400,5750 "]`)) == 1
+  expect tab.count(css(`.voice-owl .answers[d*=",4750 "]:not([d*=",5750 "])`)) == 1
+}
+
+test "sunrise ends a held call, outlasts a press of Space, and leads to another dawn" {
+  set_time_limit(120s)
+  tab = begin()
+  tab.set_frame_rate(4)
+  wait(238s)
+  tab.key_down("space")
+  expect is_calling(tab) and not tab.is_visible("The sun is up")
+  wait(3s)
+  tab.key_up("space")
+  tab.press("space")
+  expect not is_calling(tab) and tab.is_visible("The sun is up")
+  expect tab.texts(css(".summary"))
+    == ["You made 1 call, and liked best to hoot. Nobody answered you."]
+
+  tab.click("Another dawn")
+  wait(1500ms)
+  expect tab.texts(css("header p")) == ["0 of 8 answered", "Sunrise in 3:59"]
+}
