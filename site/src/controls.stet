@@ -14,6 +14,9 @@ pub var aim: Pitch = pitch_count / 2
 var holder = Holder.space_bar
 var arrows_held = Set<Text>()
 
+// Where the pointer went during the latest call, in percent across and down the stage.
+pub var trail: List<(F64, F64)> = []
+
 pub live is_calling = morning.chorus.voice is not none
 
 fn may_steer(steerer: Holder) -> Bool { not @is_calling or @holder == steerer }
@@ -27,6 +30,7 @@ fn steer(steerer: Holder, pitch: Pitch) {
 fn start(starter: Holder) {
   if @is_calling { return }
   @holder = starter
+  @trail.clear()
   morning.start_call(@aim)
 }
 
@@ -36,12 +40,19 @@ fn release(releaser: Holder) {
 
 pub fn move_pointer(event: PointerEvent) {
   steer(:pointer(event.id), nearest_pitch((1.0 - event.y / event.height) * F64(pitch_count)))
+  extend_trail(event)
+}
+
+fn extend_trail(event: PointerEvent) {
+  if not @is_calling or @holder != :pointer(event.id) { return }
+  @trail.push((100.0 * event.x / event.width, 100.0 * event.y / event.height))
 }
 
 pub fn press_pointer(event: PointerEvent) {
   if event.button != 0 { return }
   move_pointer(event)
   start(:pointer(event.id))
+  extend_trail(event)
 }
 
 pub fn lift_pointer(event: PointerEvent) { release(:pointer(event.id)) }

@@ -80,3 +80,15 @@ test "losing the focus lets go of the keys" {
   wait(3s)
   expect not playing.is_calling(tab) and register_aimed_at(tab) == "hoot"
 }
+
+test "the trail follows the pointer only during a call, and starts afresh with the next" {
+  tab = begin()
+  box = tab.bounding_box(stage)
+  draw(tab, [700, 8000], 200ms)
+  tab.point_at(stage, box.width / 4.0, box.height / 2.0)
+  tab.pointer_down()
+  tab.point_at(stage, box.width / 2.0, box.height / 4.0)
+  tab.pointer_up()
+  aim_at(tab, 700)
+  expect tab.attribute(css(".trail polyline"), "points") == "25,50 50,25"
+}

@@ -43,3 +43,7 @@
 }
 
 .aim.calling::after { scale: 1.5; background: var(--cream); box-shadow: 0 0 16px 6px rgb(255 217 138 / 0.65) }
+
+.trail { position: absolute; inset: 0; width: 100%; height: 100%; opacity: 0; transition: opacity 0.8s; pointer-events: none }
+.trail.calling { opacity: 0.55; transition: none }
+.trail polyline { fill: none; stroke: var(--cream); stroke-width: 2; stroke-linejoin: round; stroke-linecap: round; vector-effect: non-scaling-stroke }

@@ -31,6 +31,7 @@ pub view Stage() {
       <Aim/>
     </div>
     <Vines/>
+    <Trail/>
   </div>
 }
 
@@ -51,4 +52,11 @@ view Aim() {
   <div class="aim" class.calling={controls.is_calling} style.bottom="{percent_up(controls.aim)}%">
     <span>"{register_of(controls.aim).name} · {words.frequency(controls.aim)}"</span>
   </div>
+}
+
+// The stroke as the hand draws it, which fades once the call is over.
+view Trail() {
+  <svg class="trail" class.calling={controls.is_calling} viewBox="0 0 100 100" preserveAspectRatio="none" aria-hidden="true">
+    <polyline points={controls.trail.map(((x, y)) => "{x.round_to(2)},{y.round_to(2)}").join(" ")}/>
+  </svg>
 }
