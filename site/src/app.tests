@@ -59,3 +59,22 @@ test "starting over forgets the player's calls" {
   tab.click("Start over")
   expect tab.count(css(".ribbon")) == 0 and tab.texts(countdown) == ["Sunrise in 4:00"]
 }
+
+test "the forest, its cards and the tallies fit a phone, upright or on its side" {
+  (width, height) = each((360, 640), (740, 360))
+  tab = begin()
+  tab.resize(width, height)
+  cards = tab.bounding_box(css(".cards"))
+  expect cards.y + cards.height <= F64(height)
+  expect not tab.overflows_horizontally(css("header"))
+  tab.click("Pause")
+  expect not tab.overflows_horizontally(css(".tallies"))
+  expect tab.bounding_box(css("table")).width < tab.bounding_box(css("dialog")).width
+}
+
+test "pressing things at random breaks nothing" {
+  set_time_limit(180s)
+  tab = begin()
+  tab.set_frame_rate(2)
+  expect tab.run_random_steps(40) succeeds
+}

@@ -8,6 +8,7 @@ const longest_frame = 250.0
 
 // Behind the welcome, a silent chorus is already this far along, so every animal is awake.
 const preview_start = 52_000
+const preview_daylight = 0.7
 
 pub type Phase = welcome | playing | paused | reading_help | finished
 
@@ -19,7 +20,11 @@ pub var chorus = chorus_at(preview_start)
 pub var time = F64(preview_start)
 
 // This runs from 0 to 1. It's rounded so that the scenery needn't be drawn again in every frame.
-pub live daylight = (200.0 * F64(@chorus.now) / F64(sunrise)).round() / 200.0
+pub live daylight = if @phase == :welcome {
+  preview_daylight
+} else {
+  (200.0 * F64(@chorus.now) / F64(sunrise)).round() / 200.0
+}
 
 fn chorus_at(start: Int) -> Chorus {
   var fresh = Chorus(Random.below(1_000_000))

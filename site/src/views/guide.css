@@ -81,6 +81,8 @@ path { fill: none; stroke: var(--voice); stroke-linecap: round; stroke-linejoin:
   .animal { flex-direction: column; gap: 0.2rem; padding: 0.35rem 0.2rem }
   .about { justify-items: center }
   .about strong { font-size: 0.82rem }
+  .lesson strong { font-size: 1rem }
+  .lesson small { font-size: 0.75rem; line-height: 1.25 }
 }
 
 @media (width < 820px), (height < 560px) {
@@ -90,6 +92,10 @@ path { fill: none; stroke: var(--voice); stroke-linecap: round; stroke-linejoin:
   .portrait { width: min(2rem, 100%) }
   .lesson strong { font-size: 0.9rem }
   .lesson small { font-size: 0.7rem; line-height: 1.2 }
+}
+
+@media (height < 560px) {
+  .lesson small { display: none }
 }
 
 @media (width < 600px) {

@@ -17,11 +17,17 @@ fn toggle_study(species: Species) {
   Window.focus("stage")
 }
 
+task close_lesson_at_sunrise {
+  run while morning.phase == :finished
+
+  @studied = none
+}
+
 pub view Caption() {
   <p class="caption" role="status">
     {
       words.latest_call(morning.chorus, @studied)
-        else "Press and hold anywhere above to call. Move up to whistle, and down to roar."
+        else "Press and hold in the forest. Move up to whistle and down to roar, or pick an animal to learn its call."
     }
   </p>
 }

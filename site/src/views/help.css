@@ -1,5 +1,6 @@
 .help { width: min(36rem, 100vw - 1rem); max-width: none }
 
+p { color: inherit }
 ul { display: grid; gap: 0.55rem; padding: 0 }
 li { display: flex; align-items: center; gap: 1rem; margin: 0 }
 svg { flex: none; width: 48px; fill: none; stroke: #63dd94; stroke-linecap: round }

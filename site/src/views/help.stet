@@ -8,7 +8,7 @@ pub view Help() {
   <dialog.Dialog class="help" aria-label="How to play" on.close={morning.resume()}>
     <h2 tabindex="-1" autofocus>"How to play"</h2>
     <p>
-      "Press and hold in the forest to call. The higher you point, the higher your pitch. On a keyboard, hold Space and steer with the Up and Down arrows."
+      "Press and hold in the forest to call. The higher you point, the higher your pitch. A breath lasts eight seconds. On a keyboard, hold Space and steer with the Up and Down arrows."
     </p>
     <p>
       "An animal answers a call that's in its range, has its shape and lasts about as long as its own. Choose its card to see how that goes."

@@ -11,8 +11,9 @@
 
 /* On a phone, each animal's picture stands in for its name, so that all the figures fit. */
 @media (width < 620px) {
+  .report { padding-inline: 1rem }
   .who { gap: 0 }
   .name { width: 0; overflow: hidden }
-  .tallies :global(:is(td, th)) { height: 1.8rem; padding: 0 0.15rem; font-size: 0.75rem }
-  .tallies :global(th button) { gap: 0; padding-inline: 0; font-size: 0.7rem }
+  .tallies :global(:is(td, th)) { height: 1.8rem; padding: 0; font-size: 0.75rem }
+  .tallies :global(th button) { gap: 0; margin-inline: 0; padding-inline: 0; font-size: 0.7rem }
 }

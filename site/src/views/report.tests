@@ -29,7 +29,9 @@ test "sunrise ends a held call, outlasts a press of Space, and leads to another 
   set_time_limit(120s)
   tab = begin()
   tab.set_frame_rate(4)
+  tab.click("Moss Owl")
   wait(238s)
+  expect tab.count(css(".lesson")) == 1
   tab.key_down("space")
   expect is_calling(tab) and not tab.is_visible("The sun is up")
   wait(3s)
@@ -41,5 +43,6 @@ test "sunrise ends a held call, outlasts a press of Space, and leads to another 
 
   tab.click("Another dawn")
   wait(1500ms)
+  expect tab.count(css(".lesson")) == 0
   expect tab.texts(css("header p")) == ["0 of 8 answered", "Sunrise in 3:59"]
 }

@@ -14,3 +14,8 @@
     linear-gradient(to top, var(--night) 7%, transparent 24%),
     linear-gradient(to left, rgb(5 18 20 / 0.85), rgb(5 18 20 / 0.55) 20%, transparent 36%);
 }
+
+/* An upright screen shows only the middle of the scene. */
+@media (orientation: portrait) {
+  .sun { translate: -240px }
+}

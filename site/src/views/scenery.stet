@@ -29,7 +29,7 @@ pub view Scenery(daylight: F64) {
         <path stroke-width="1.3" d={@faint_stars}/>
         <path stroke-width="2.4" d={@bright_stars}/>
       </g>
-      <circle class="sun" cx="720" cy={600.0 - 150.0 * daylight} r="520" fill="url(#sunlight)"/>
+      <circle class="sun" cx="960" cy={600.0 - 150.0 * daylight} r="520" fill="url(#sunlight)"/>
       <path fill="#2a2c4e" d={@far_trees}/>
       <Mist top={490} daylight={daylight}/>
       <path fill="#172338" d={@middle_trees}/>

@@ -47,3 +47,11 @@
 .trail { position: absolute; inset: 0; width: 100%; height: 100%; opacity: 0; transition: opacity 0.8s; pointer-events: none }
 .trail.calling { opacity: 0.55; transition: none }
 .trail polyline { fill: none; stroke: var(--cream); stroke-width: 2; stroke-linejoin: round; stroke-linecap: round; vector-effect: non-scaling-stroke }
+
+@media (width < 600px) {
+  .aim:not(.calling) span { opacity: 0 }
+}
+
+@media (height < 560px) {
+  .register { font-size: 0.55rem; letter-spacing: 0.04em }
+}

@@ -56,7 +56,13 @@ view Aim() {
 
 // The stroke as the hand draws it, which fades once the call is over.
 view Trail() {
-  <svg class="trail" class.calling={controls.is_calling} viewBox="0 0 100 100" preserveAspectRatio="none" aria-hidden="true">
+  <svg
+    class="trail"
+    class.calling={controls.is_calling}
+    viewBox="0 0 100 100"
+    preserveAspectRatio="none"
+    aria-hidden="true"
+  >
     <polyline points={controls.trail.map(((x, y)) => "{x.round_to(2)},{y.round_to(2)}").join(" ")}/>
   </svg>
 }

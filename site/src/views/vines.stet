@@ -14,7 +14,7 @@ expect Species.all.all(
   species => species.highest < (Species.all.get(Int(species) + vine_count)?.lowest else 99)
 )
 
-fn percent_across(vine: Int) -> Int { 16 + 22 * (vine % vine_count) }
+fn percent_across(vine: Int) -> Int { 15 + 21 * (vine % vine_count) }
 
 pub view Vines() {
   live now = morning.chorus.now

@@ -6,12 +6,13 @@
   justify-items: start;
   gap: min(1.1rem, 2vh);
   padding: 1rem clamp(1.25rem, 7vw, 7rem);
-  background: linear-gradient(to right, rgb(6 13 20) 2.5rem, rgb(6 13 20 / 0.92) 27rem, transparent 50rem);
+  background: linear-gradient(to right, rgb(6 13 20) 2.5rem, rgb(6 13 20 / 0.92) 29rem, transparent 54rem);
 }
 
 h1 { max-width: 5.6em; margin: 0; font-size: clamp(2.4rem, min(7vw, 12vh), 5.5rem); line-height: 0.98 }
 em { font-size: 0.62em; color: var(--gold) }
 p { max-width: 26rem; margin: 0; font: clamp(1rem, 2.4vh, 1.2rem)/1.45 var(--font-heading) }
+.row { margin-top: 0.6rem }
 small { display: flex; align-items: center; gap: 0.5em; color: var(--dim) }
 
 .join {
