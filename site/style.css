@@ -28,3 +28,6 @@ h1, h2 { font-weight: 500 }
 dialog { --popover: #101828; background: var(--popover) }
 
 dialog h2 { font: 500 1.8rem/1.2 var(--font-heading); outline: none }
+
+/* Toasts sit above the animals' cards. */
+.toasts { --toasts-inset: auto 1rem 8rem auto }

@@ -8,6 +8,8 @@ import ./rules/register { Register, register_of }
 import ./rules/shape { Shape }
 import ./rules/species { Species }
 
+pub const everyone_answered = "Every animal answered you. You're one of the chorus now!"
+
 pub fn frequency(pitch: Pitch) -> Text {
   value = hertz(pitch).round()
   if value < 1000.0 { "{value.to_fixed(0)} Hz" } else { "{(value / 1000.0).to_fixed(1)} kHz" }
@@ -88,7 +90,7 @@ pub fn summary(chorus: Chorus) -> Text {
     Register.all.max_by(register => time_in(register, calls)) else panic("there are four registers")
   answered = match chorus.answering_count() {
     0 => "Nobody answered you."
-    count if count == Species.all.size => "Every animal answered you. You're one of the chorus now!"
+    count if count == Species.all.size => everyone_answered
     count => "{count} of the {Species.all.size} animals answered you."
   }
 

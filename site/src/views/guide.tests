@@ -1,4 +1,4 @@
-import test_tabs { css, wait }
+import test_tabs { becomes_true, css, wait }
 import ../playing { begin, draw, height_of, stage }
 
 with test_tabs
@@ -44,4 +44,33 @@ test "the cards say what each animal is doing" {
   wait(2200ms)
   expect tab.texts(css(".animal small"))
     == ["asleep", "calling", "resting", "asleep", "asleep", "asleep", "asleep", "asleep"]
+}
+
+test "drawing what each lesson says wins over all eight animals" {
+  set_time_limit(180s)
+  tab = begin()
+  tab.set_frame_rate(4)
+  wait(33s)
+  tab.set_frame_rate(10)
+  lessons: List<(Text, List<Int>, Duration)> = [
+    ("Ember Howler: go up then down for 2.4 s", [400, 1500, 400], 2400ms),
+    ("Barrel Toad: keep level for 0.9 s", [1700], 900ms),
+    ("Moss Owl: slide down for 1.4 s", [3500, 2000], 1400ms),
+    ("Velvet Dove: go down then up for 1.3 s", [4600, 3300, 4600], 1300ms),
+    ("Ladderbill: slide up for 1.3 s", [4000, 6000], 1300ms),
+    ("Tinsel Wren: wobble up and down for 1.6 s", [5000, 6500, 5000, 6500], 1600ms),
+    ("Thimble Bat: slide up for 0.5 s", [6000, 7500], 500ms),
+    ("Glass Cicada: keep level for 2.8 s", [7700], 2800ms),
+  ]
+
+  for done, (lesson, pitches, length) in lessons {
+    expect not tab.is_visible(words.everyone_answered)
+    tab.click(lesson.cut(':').0)
+    expect tab.texts(css(".lesson strong")) == [lesson]
+    draw(tab, pitches, length)
+    expect becomes_true(4s, () => tab.texts(css("#answered")) == ["{done + 1} of 8 answered"])
+  }
+
+  expect tab.count(css(".seal")) == 8
+  expect becomes_true(1s, () => tab.is_visible(words.everyone_answered))
 }

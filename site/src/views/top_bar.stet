@@ -1,10 +1,19 @@
 // The title, the player's progress and the page's few buttons.
 import icons { Icon }
+import widgets/toasts
 import ../morning
 import ../rules/species { Species }
 import ../rules/timing { sunrise }
 import ../sound/speaker
 import ../words
+
+live answered = morning.chorus.answering_count()
+
+task celebrate {
+  run while @answered == Species.all.size
+
+  toasts.show(words.everyone_answered, kind: :success)
+}
 
 pub view TopBar() {
   live mute_label = if speaker.is_muted { "Unmute" } else { "Mute" }
@@ -12,7 +21,7 @@ pub view TopBar() {
   <header>
     <h1>"A Gap in the Dawn"</h1>
     <p id="answered">
-      <b>"{morning.chorus.answering_count()} of {Species.all.size}"</b>" answered"
+      <b>"{@answered} of {Species.all.size}"</b>" answered"
     </p>
     <p role="timer">"Sunrise in "<b>{words.clock(sunrise - morning.chorus.now)}</b></p>
     <div>
