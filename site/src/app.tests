@@ -1,4 +1,4 @@
-import test_tabs { css, open_tab, role, wait }
+import test_tabs { becomes_true, css, open_tab, role, wait }
 import ./playing { begin, is_calling, stage }
 
 with test_tabs
@@ -77,4 +77,29 @@ test "pressing things at random breaks nothing" {
   tab = begin()
   tab.set_frame_rate(2)
   expect tab.run_random_steps(40) succeeds
+}
+
+// The player's voice starts in band 8, which covers the dove's whole range. The dove wakes at 13 s,
+// and has 3.5 s of patience.
+test "the dove's wait for a gap shows on its card, in the picture and in the report" {
+  tab = begin()
+  wait(12s)
+  tab.key_down("space")
+  expect becomes_true(2s, () => tab.count(css(".voice-dove .patience.waiting")) == 1)
+  wait(1400ms)
+  expect tab.count(css(".voice-dove .patience[style*=' 60%']")) == 1
+  wait(2500ms)
+  expect tab.attribute(css(".voice-dove .wait"), "d") == "M13000,5250 H16500"
+
+  tab.press("p")
+  expect tab.texts(css("tr:has(.voice-dove) td")) == ["Velvet Dove", "1", "0", "0", "3.5 s", "0"]
+  expect tab.count(css(".strokes[d*=',4250 ']")) == 1
+}
+
+test "a welcome that's left open never reaches sunrise" {
+  set_time_limit(120s)
+  tab = open_tab("/")
+  tab.set_frame_rate(4)
+  wait(190s)
+  expect tab.is_visible("Join the chorus")
 }

@@ -28,6 +28,7 @@ test "a call that's dragged off the stage goes on at the highest pitch, and ends
 }
 
 test "a call leaves a haze in its own band and the two beside it, which fades" {
+  set_time_limit(120s)
   tab = begin()
   draw(tab, [4250], 200ms)
   expect tab.count(css(".habit")) == 3

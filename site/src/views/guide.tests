@@ -14,6 +14,9 @@ test "a card opens its lesson, and closes it again" {
     "Its range is 131 Hz to 554 Hz. It waits up to 5.0 s for a gap.",
   ]
   expect tab.is_focused(stage)
+  for sketch in [".track", ".pace", ".voice-owl .tune path"] {
+    expect tab.count(css("{sketch}[d^='M0,0 '][d$=' 200,100']")) == 1
+  }
 
   lesson = tab.bounding_box(css(".lesson"))
   top = lesson.y - tab.bounding_box(stage).y
