@@ -97,9 +97,10 @@ async function listen(send, address) {
 const profile = mkdtempSync(join(tmpdir(), "dawn-"))
 const flags = ["--headless", "--no-sandbox", "--remote-debugging-pipe", "--disable-background-networking"]
 const chromium = spawn(process.env.CHROME_PATH ?? "chromium", [...flags, `--user-data-dir=${profile}`], {
-  stdio: ["ignore", "ignore", "ignore", "pipe", "pipe"],
+  stdio: ["ignore", "ignore", "pipe", "pipe", "pipe"],
   signal: AbortSignal.timeout(120_000),
 })
+chromium.stderr.resume()
 const server = createServer(serveSite).listen(0, "127.0.0.1")
 try {
   await Promise.all([once(chromium, "spawn"), once(server, "listening")])
@@ -108,7 +109,9 @@ try {
   if (error.code !== "ENOENT") throw error
   writeFileSync(process.env.SKIP_FILE, "Chromium isn't installed.")
 } finally {
-  if (chromium.pid && chromium.kill()) await once(chromium, "exit")
+  // Chromium's helpers outlive it, and write to the profile. They share its standard error, so that
+  // closes only when the last of them has gone.
+  if (chromium.pid && chromium.kill()) await once(chromium, "close")
   server.close()
-  rmSync(profile, { recursive: true, force: true, maxRetries: 10 })
+  rmSync(profile, { recursive: true, force: true })
 }
