@@ -3,6 +3,8 @@ import widgets/toasts
 import widgets/tooltips
 import ./commands
 import ./morning
+import ./rules/animal { Animal }
+import ./rules/chorus { Chorus }
 import ./views/guide
 import ./views/help { Help }
 import ./views/report
@@ -10,6 +12,9 @@ import ./views/scenery { Scenery }
 import ./views/stage { Stage }
 import ./views/top_bar { TopBar }
 import ./views/welcome { Welcome }
+
+// An animal acts only in its turn, where the chorus's claims judge what it does.
+claim never uses Animal.act except [Chorus.step_animals]
 
 view Page() {
   live is_welcoming = morning.phase == :welcome

@@ -52,6 +52,13 @@ pub fn Animal.new(species: Species) -> Animal {
 pub fn Animal.is_awake(self, now: Int) -> Bool { not @calls.is_empty() or now >= @ready_at }
 
 pub fn Animal.call_at(self, now: Int) -> read Call? {
+  // Only the last call can still be sounding.
+  claim if every call in @calls { call.start <= now } {
+    every call in @calls {
+      if now < call.end { result?.band == call.band }
+    }
+  }
+
   call = try @calls.last()
   if call.is_sounding(now) { call } else { none }
 }

@@ -8,6 +8,7 @@ import ./pitch { Band, Pitch, band_of }
 import ./player_call { PlayerCall }
 import ./soundscape { Soundscape }
 import ./species { Species }
+import ./surroundings { Surroundings }
 import ./timing { step_length, sunrise }
 
 // The player runs out of breath after this long.
@@ -27,6 +28,10 @@ pub type Chorus {
   // There's one animal of each species.
   claim @animals.size == Species.all.size
   claim every i, animal in @animals { Int(animal.species) == i }
+  // No call is dated in the future.
+  claim every animal in @animals {
+    every call in animal.calls { call.start <= @now }
+  }
   // Only the invited animal answers a call, and only a call that resembles its own.
   claim every animal in @animals {
     every number: Int {
@@ -81,9 +86,7 @@ pub fn Chorus.advance_to(edit self, time: Int) {
 fn Chorus.step(edit self) {
   @now += step_length
   @step_player()
-
-  // The animals take turns, so that two of them can't both take the same opening.
-  for species in Species.all { @give_turn(species) }
+  @step_animals()
 }
 
 fn Chorus.step_player(edit self) {
@@ -96,16 +99,55 @@ fn Chorus.step_player(edit self) {
   }
 }
 
+// The animals take turns, so that two of them can't both take the same opening.
+fn Chorus.step_animals(edit self) {
+  claim every turn in 0..@animals.size { @took_turn_rightly(turn, old @animals) }
+
+  for at, species in Species.all {
+    invariant @now == old @now
+    invariant every turn in at..@animals.size { identical(@animals[turn], old @animals[turn]) }
+    invariant every turn in 0..at { @took_turn_rightly(turn, old @animals) }
+
+    @give_turn(species)
+  }
+}
+
+// An animal is judged by what those before it have just done, and by how it found the rest.
+spec fn Chorus.took_turn_rightly(self, turn: Int, before: [Animal]) -> Bool {
+  around = @around(before[turn].species, @animals[..turn] + before[turn..])
+  around.justifies(before[turn].calls, @animals[turn].calls)
+}
+
 fn Chorus.give_turn(edit self, species: Species) {
+  claim @around(species, old @animals).justifies(old @animal(species).calls, @animal(species).calls)
+
   heard = @heard_by(species)
   @animals[Int(species)].act(@now, heard, edit @rng)
 }
 
 fn Chorus.player_band(self) -> Band? { @voice.map(call => band_of(call.latest_pitch())) }
 
+spec fn Chorus.around(self, listener: Species, animals: [Animal]) -> Surroundings {
+  Surroundings { listener, now: @now, animals, voice: @voice, habits: @habits }
+}
+
 fn Chorus.heard_by(self, listener: Species) -> Soundscape {
+  spec around = @around(listener, @animals)
+  claim around.sounds_like(result)
+
   var heard = Soundscape { player: @player_band(), habits: @habits }
-  for other in @animals {
+  for at, other in @animals {
+    invariant heard.player == @player_band() and heard.habits == @habits
+    invariant heard.voices.size == @animals[..at].count(animal => around.hears(animal))
+    invariant every band: Band {
+      heard.noise(band)
+        == around.player_noise(band) + @animals[..at].sum(animal => around.noise_from(animal, band))
+    }
+
+    invariant every band: Band {
+      heard.perches.has(band) == any animal in @animals[..at] { around.is_neighbor(animal, band) }
+    }
+
     if other.species == listener or not other.is_awake(@now) { continue }
     heard.perches.push(other.perch)
     if other.call_at(@now) is some(call) { heard.voices.push(call.band) }

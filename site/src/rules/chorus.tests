@@ -69,6 +69,23 @@ test "an animal hears the player and the others who are awake, but not itself" {
   expect chorus.heard_by(:toad) == Soundscape { voices: [], perches: [5], player: 10 }
 }
 
+test "a sliding call drowns out, crowds and builds a habit where it is, and not where it began" {
+  var chorus = Chorus(1)
+  chorus.advance_to(600)
+  chorus.start_call(middle_of(12))
+  pass(edit chorus, 20)
+  chorus.bend_call(middle_of(5))
+  pass(edit chorus, 1180)
+
+  // The owl has fled to the toad's home, and the toad finds its opening in band 2.
+  owl = chorus.animal(:owl)
+  expect owl.calls.map(call => (call.band, call.start, call.end)) == [(5, 400, 860)]
+  expect (owl.perch, owl.mood(1800)) == (3, :waiting)
+  expect (chorus.habits.strength(5), chorus.habits.strength(12)) == (2500, 0)
+  expect chorus.heard_by(:bat)
+    == Soundscape { voices: [2], perches: [2, 3], player: 5, habits: chorus.habits }
+}
+
 fn imitate(edit chorus: Chorus, species: Species, around: Pitch, length: Int) {
   for time in 0..length by 20 {
     pitch =
