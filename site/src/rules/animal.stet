@@ -90,10 +90,34 @@ pub spec fn Animal.has_taken_up(self, player_call: Int) -> Bool {
   @owes_answer(player_call) or any call in @calls { call.answers(player_call) }
 }
 
+pub spec fn Animal.owes(self, answer: Answer) -> Bool { identical(@owed, some(answer)) }
+
+// Whether it will be ready to call by then, even if it's drowned out at the last moment.
+pub spec fn Animal.is_free_by(self, time: Int) -> Bool {
+  @ready_at <= time and every call in @calls { call.end + recovery <= time }
+}
+
+// Whether a turn has lost no answer, put none off and left none overdue.
+pub spec fn Animal.is_punctual(self, before: Animal, now: Int) -> Bool {
+  (every number: Int { @has_taken_up(number) == before.has_taken_up(number) })
+    and (@owed is none
+      or (identical(@owed, before.owed) and every due: Int {
+        if before.is_free_by(due) { now < due and @is_free_by(due) }
+      }))
+}
+
 // Makes the animal's next call an answer, in place of any that it still owes. If it's in the middle
 // of a call, it finishes that first.
 pub fn Animal.invite(edit self, now: Int, answer: Answer) {
   proved require not @has_taken_up(answer.to)
+
+  claim @owes(answer) and identical(@calls, old @calls)
+
+  // Being imitated never makes an animal wait longer.
+  claim @ready_at <= old @ready_at
+  claim if every call in @calls { call.start <= now } {
+    @is_free_by(now + @species.length + recovery)
+  }
 
   @owed = answer
   free_at = @call_at(now)?.end else now
@@ -116,6 +140,14 @@ pub fn Animal.act(edit self, now: Int, heard: Soundscape, edit rng: Rng) {
   claim (@calls.size > old @calls.size)
     == (old @wants_to_call(now) and (has_opening or is_out_of_patience or is_answering))
   claim every number: Int { @has_taken_up(number) == old @has_taken_up(number) }
+
+  // What it owes goes into its very next call, unchanged and in time.
+  claim @is_punctual(old self, now)
+  claim if @calls.size == old @calls.size {
+    identical(@owed, old @owed)
+  } else {
+    @owed is none and identical(@calls[old @calls.size].answer, old @owed)
+  }
 
   if @wants_to_call(now) {
     @listen(now, heard, edit rng)

@@ -3,7 +3,7 @@ import random { Rng }
 import ./animal { Animal }
 import ./answer { Answer }
 import ./habits { Habits }
-import ./likeness { most_alike, resembles }
+import ./likeness { distance, most_alike, resembles }
 import ./pitch { Band, Pitch, band_of }
 import ./player_call { PlayerCall }
 import ./soundscape { Soundscape }
@@ -63,6 +63,20 @@ pub fn Chorus.bend_call(edit self, pitch: Pitch) {
 }
 
 pub fn Chorus.end_call(edit self) {
+  // If the call resembles that of any animal that's awake, the nearest of those owes its tune back.
+  // At worst it has just begun a call, is drowned out as that ends, and takes 900 ms to recover.
+  claim if (old @voice) is some(made) {
+    every imitated: Species {
+      if old @may_answer(made, imitated) {
+        @answerers.get(old @player_calls.size) is some(chosen)
+          and old @may_answer(made, chosen)
+          and distance(made, chosen) <= distance(made, imitated)
+          and @animal(chosen).owes(Answer(old @player_calls.size, made))
+          and @answers_by(chosen, old @player_calls.size, @now + chosen.length + 900)
+      }
+    }
+  }
+
   call = @voice.take() else return
   number = @player_calls.size
   @player_calls.push(call)
@@ -71,8 +85,34 @@ pub fn Chorus.end_call(edit self) {
   @animals[Int(species)].invite(@now, Answer(number, call))
 }
 
+spec fn Chorus.may_answer(self, call: PlayerCall, species: Species) -> Bool {
+  @animal(species).is_awake(@now) and resembles(call, species)
+}
+
+// Whether the animal has begun its answer, or else still has time to and will be free by then.
+pub spec fn Chorus.answers_by(self, species: Species, number: Int, due: Int) -> Bool {
+  animal = @animal(species)
+  animal.has_taken_up(number)
+    and (not animal.owes_answer(number) or (@now < due and animal.is_free_by(due)))
+}
+
+pub spec fn Chorus.keeps_promises_of(self, earlier: Chorus) -> Bool {
+  every species: Species {
+    every number: Int {
+      every due: Int {
+        if earlier.answers_by(species, number, due) { @answers_by(species, number, due) }
+      }
+    }
+  }
+}
+
 fn Chorus.answerer_of(self, call: PlayerCall) -> Species? {
-  claim if result is some(species) { resembles(call, species) }
+  claim if result is some(species) { @may_answer(call, species) }
+  claim every other: Species {
+    if @may_answer(call, other) {
+      result is some(species) and distance(call, species) <= distance(call, other)
+    }
+  }
 
   nearest = try most_alike(call, Species.all.filter(species => @animal(species).is_awake(@now)))
   if resembles(call, nearest) { nearest } else { none }
@@ -80,10 +120,21 @@ fn Chorus.answerer_of(self, call: PlayerCall) -> Species? {
 
 // Takes as many whole steps as fit before `time`, and stops at sunrise.
 pub fn Chorus.advance_to(edit self, time: Int) {
-  while @now + step_length <= time and not @is_over() { @step() }
+  // Only a later call of the player's can stop an answer from coming in time.
+  claim if @player_calls.size == old @player_calls.size { @keeps_promises_of(old self) }
+
+  while @now + step_length <= time and not @is_over() {
+    invariant @player_calls.size >= old @player_calls.size
+    invariant if @player_calls.size == old @player_calls.size { @keeps_promises_of(old self) }
+
+    @step()
+  }
 }
 
 fn Chorus.step(edit self) {
+  claim @player_calls.size >= old @player_calls.size
+  claim if @player_calls.size == old @player_calls.size { @keeps_promises_of(old self) }
+
   @now += step_length
   @step_player()
   @step_animals()
@@ -102,11 +153,13 @@ fn Chorus.step_player(edit self) {
 // The animals take turns, so that two of them can't both take the same opening.
 fn Chorus.step_animals(edit self) {
   claim every turn in 0..@animals.size { @took_turn_rightly(turn, old @animals) }
+  claim every turn, animal in @animals { animal.is_punctual(old @animals[turn], @now) }
 
   for at, species in Species.all {
     invariant @now == old @now
     invariant every turn in at..@animals.size { identical(@animals[turn], old @animals[turn]) }
     invariant every turn in 0..at { @took_turn_rightly(turn, old @animals) }
+    invariant every turn in 0..at { @animals[turn].is_punctual(old @animals[turn], @now) }
 
     @give_turn(species)
   }

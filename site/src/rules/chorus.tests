@@ -134,6 +134,45 @@ test "an animal that's imitated in the middle of its call finishes before it ans
     == [(1600, 2500, false), (2900, 3800, true)]
 }
 
+test "an animal that's imitated twice before it has begun answers only the later call" {
+  var chorus = Chorus(1)
+  chorus.advance_to(1600)
+  hold(edit chorus, 1, 500)
+
+  // The second call is level too, but steps up by 200 cents so that its tune can be told apart.
+  chorus.start_call(600)
+  pass(edit chorus, 260)
+  chorus.bend_call(800)
+  pass(edit chorus, 240)
+  chorus.end_call()
+  expect [0, 1].all(number => chorus.answerers.get(number) == :toad)
+
+  pass(edit chorus, 20_000)
+  expect answers_to(chorus, 0) == [] and answers_to(chorus, 1) == [:toad]
+  answer = chorus.animal(:toad).calls[1]
+  expect [answer.start, answer.end].map(time => answer.pitch_at(time) - middle_of(answer.band))
+    == [-100, 100]
+}
+
+test "an animal that's imitated again once it has begun answers both calls, and counts as one" {
+  var chorus = Chorus(1)
+  chorus.advance_to(2600)
+  for _ in 0..2 { hold(edit chorus, 1, 500) }
+  pass(edit chorus, 20_000)
+  expect answers_to(chorus, 0) == [:toad] and answers_to(chorus, 1) == [:toad]
+  expect chorus.answering_count() == 1
+}
+
+test "an animal that's drowned out while it owes an answer gives it once it has recovered" {
+  var chorus = Chorus(1)
+  chorus.advance_to(1600)
+  hold(edit chorus, 1, 500)
+  hold(edit chorus, 3, 300)
+  chorus.advance_to(5000)
+  expect chorus.animal(:toad).calls.map(call => (call.start, call.end, call.answers(0)))
+    == [(1600, 2340, false), (3240, 4140, true)]
+}
+
 test "nobody answers a call that's like no animal's" {
   var chorus = Chorus(1)
   chorus.advance_to(40_000)

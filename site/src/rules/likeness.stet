@@ -21,8 +21,21 @@ pub fn resembles(call: PlayerCall, species: Species) -> Bool {
   differences(call, species).is_empty()
 }
 
+pub spec fn distance(call: PlayerCall, species: Species) -> Int {
+  (call.average_pitch() - middle_of(species.home)).abs()
+}
+
 // The candidate whose call differs in the fewest ways. Of several, it's the one that lives nearest.
 pub fn most_alike(call: PlayerCall, candidates: [Species]) -> Species? {
+  claim if result is some(chosen) { candidates.has(chosen) }
+  claim every other in candidates {
+    if resembles(call, other) {
+      result is some(chosen)
+        and resembles(call, chosen)
+        and distance(call, chosen) <= distance(call, other)
+    }
+  }
+
   pitch = call.average_pitch()
   candidates.min_by(
     species => (differences(call, species).size, (pitch - middle_of(species.home)).abs())
