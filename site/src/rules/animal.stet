@@ -35,6 +35,14 @@ pub type Animal {
   }
   // No call runs on beyond the animal's call length.
   claim every call in @calls { call.start <= call.end <= call.start + @species.length }
+  // However loud the forest is, no call is broken off in its first 240 ms.
+  claim every call in @calls {
+    call.start + 240 <= call.end and call.start <= @last_heard_at
+  }
+  // It sits where it last called, unless it was drowned out there.
+  claim if @calls.last() is some(call) {
+    @perch == call.band or call.end < call.start + @species.length
+  }
   // It never answers the same call twice.
   claim every later in 0..@calls.size {
     every earlier in 0..later {
@@ -147,6 +155,20 @@ pub fn Animal.act(edit self, now: Int, heard: Soundscape, edit rng: Rng) {
     identical(@owed, old @owed)
   } else {
     @owed is none and identical(@calls[old @calls.size].answer, old @owed)
+  }
+
+  // It sets out to make a whole call, and then to take its rest, give or take a quarter.
+  claim every new in (old @calls.size)..@calls.size {
+    @calls[new].end == now + @species.length
+      and 3 * @species.rest <= 4 * (@ready_at - @calls[new].end) <= 5 * @species.rest
+  }
+
+  // Nothing changes a call once it has begun, except being drowned out, which ends it there.
+  claim every i, call in old @calls {
+    identical(@calls[i], call)
+      or (now < call.end
+        and heard.drowns_out(call.band)
+        and identical(@calls[i], Call { ..call, end: now }))
   }
 
   if @wants_to_call(now) {

@@ -58,3 +58,10 @@ test "a sleeper is woken by a call in its own band, but not by one beside it" {
   live_through(edit cicada, 1020, 1020, Soundscape { player: 15 })
   expect cicada.mood(1020) == :waiting
 }
+
+test "its rests vary over the whole of their range" {
+  var owl = Animal(:owl)
+  live_through(edit owl, 0, 240_000, quiet)
+  rests = List.filled_by(owl.calls.size - 1, i => owl.calls[i + 1].start - owl.calls[i].end)
+  expect rests.any(rest => rest < 3300) and rests.any(rest => rest > 4700)
+}

@@ -32,6 +32,9 @@ pub type Chorus {
   claim every animal in @animals {
     every call in animal.calls { call.start <= @now }
   }
+  // No call of the player's lasts more than eight seconds.
+  claim if @voice is some(call) { call.pitches.size * step_length <= 8000 }
+  claim every call in @player_calls { call.pitches.size * step_length <= 8000 }
   // Only the invited animal answers a call, and only a call that resembles its own.
   claim every animal in @animals {
     every number: Int {

@@ -1,7 +1,8 @@
 // Whether one of the player's calls resembles an animal's.
-import ./pitch { middle_of }
+import ./pitch { band_height, middle_of }
 import ./player_call { PlayerCall }
 import ./species { Species }
+import ./timing { step_length }
 
 pub type Difference = too_low | too_high | other_shape | too_short | too_long
 
@@ -18,6 +19,14 @@ pub fn differences(call: PlayerCall, species: Species) -> List<Difference> {
 }
 
 pub fn resembles(call: PlayerCall, species: Species) -> Bool {
+  spec average = call.pitches.sum(pitch => Int(pitch)) / call.pitches.size
+  spec length = call.pitches.size * step_length
+  claim result
+    == (species.lowest <= average / band_height <= species.highest
+      and call.shape() == species.shape
+      and species.length <= 2 * length
+      and length <= 2 * species.length)
+
   differences(call, species).is_empty()
 }
 

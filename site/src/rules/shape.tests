@@ -19,6 +19,24 @@ test "a hook at either end of a sweep is ignored" {
   expect shape_of([2000, 3000, 4000, 3200]) == :arch
 }
 
+test "a turn counts once it's a third of the call's span" {
+  expect shape_of([1000, 4000, 3001]) == :rising
+  expect shape_of([1000, 4000, 3000]) == :arch
+  expect shape_of([1000, 4000, 3000, 3999]) == :arch
+  expect shape_of([1000, 4000, 3000, 4000]) == :wavering
+}
+
+test "lingering anywhere in a call leaves its shape as it was" (steps: List<(Pitch, u8)>) {
+  lingering = steps.flat_map(((pitch, extra)) => List.filled(1 + Int(extra), pitch))
+  expect shape_of(lingering) == shape_of(steps.map(step => step.0))
+}
+
+test "a call that never comes down is rising, however unevenly it climbs" (pitches: List<Pitch>) {
+  climb = pitches.sorted()
+  height = (climb.last() else 0) - (climb.first() else 0)
+  expect shape_of(climb) == if height >= 250 { :rising } else { :level }
+}
+
 test "turning a call upside down turns its shape upside down" (pitches: List<Pitch>) {
   expected: Shape = match shape_of(pitches) {
     :level => :level
