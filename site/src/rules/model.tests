@@ -1,0 +1,257 @@
+// A plain model of the whole morning, which the chorus has to match at every step. It has its own
+// copy of each rule and number. It shares only the table of species, shape_of and the dice.
+import random { Rng }
+import ./animal { Mood }
+import ./chorus { Chorus }
+import ./pitch { Pitch, nearest_pitch }
+import ./shape { shape_of }
+import ./species { Species }
+
+data Song { by: Species, band: Int, start: Int, end: Int, waited: Int, answers: Int? }
+
+// `drowned_for` is how long its call has been drowned out without a break.
+data Singer {
+  species: Species,
+  perch: Int,
+  ready_at: Int,
+  idle_mood: Mood = :asleep,
+  owes: Int? = none,
+  drowned_for: Int = 0,
+}
+
+// `voice` is empty while the player is silent.
+data Model {
+  now: Int = 0,
+  singers: List<Singer>,
+  songs: List<Song> = [],
+  voice: List<Pitch> = [],
+  calls_made: Int = 0,
+  habits: [Int; 17] = [0; 17],
+  rng: Rng,
+}
+
+fn Model.new(seed: Int) -> Model {
+  singers =
+    Species.all.map(species => Singer { species, perch: species.home, ready_at: species.wakes_at })
+  Model { singers, rng: random.new(seed) }
+}
+
+fn Model.song_of(self, species: Species) -> Int? {
+  @songs.find_where(song => song.by == species and song.end > @now)
+}
+
+fn Model.mood(self, singer: Singer) -> Mood {
+  if @song_of(singer.species) is some(at) {
+    return if @songs[at].answers is none { :calling } else { :answering }
+  }
+
+  if @now >= singer.ready_at { :waiting } else { singer.idle_mood }
+}
+
+fn Model.rivals(self, listener: Species) -> List<Song> {
+  @songs.filter(song => song.by != listener and song.end > @now)
+}
+
+fn Model.noise(self, listener: Species, band: Int) -> Int {
+  from_player = @voice.last().map(pitch => max(3 - (pitch / 500 - band).abs(), 0)) else 0
+  from_player + @rivals(listener).sum(song => max(2 - (song.band - band).abs(), 0))
+}
+
+fn Model.best_band(self, species: Species) -> Int {
+  neighbors = @singers.filter(other => other.species != species and @mood(other) != :asleep)
+  var ranking = List<(Int, Int, Int)>()
+  for band in species.lowest..=species.highest {
+    from_neighbor = if neighbors.any(other => other.perch == band) { 200 } else { 0 }
+    crowding = 1000 * @noise(species, band) + @habits[band] + from_neighbor
+    ranking.push((crowding, (band - species.home).abs(), band))
+  }
+
+  ranking.sorted()[0].2
+}
+
+fn Model.take_turn(edit self, species: Species) {
+  var singer = @singers[Int(species)]
+  if @song_of(species) is some(at) {
+    singer.drowned_for = if @noise(species, singer.perch) >= 3 {
+      singer.drowned_for + 20
+    } else {
+      0
+    }
+
+    if singer.drowned_for == 240 {
+      @songs[at].end = @now
+      singer = Singer {
+        ..singer,
+        perch: @best_band(species),
+        ready_at: @now + 900,
+        idle_mood: :drowned_out,
+      }
+    }
+  } else if @now >= singer.ready_at {
+    (band, waited, end) = (@best_band(species), @now - singer.ready_at, @now + species.length)
+    has_opening = @noise(species, band) == 0 and @rivals(species).size < 3
+    if has_opening or waited >= species.patience or singer.owes is not none {
+      @songs.push(Song { by: species, band, start: @now, end, waited, answers: singer.owes })
+      rest = species.rest * @rng.between(75, 125) / 100
+      singer = Singer { species, perch: band, ready_at: end + rest, idle_mood: :resting }
+    }
+  } else if singer.idle_mood == :asleep and @noise(species, species.home) >= 3 {
+    singer.ready_at = @now
+  }
+
+  @singers[Int(species)] = singer
+}
+
+fn Model.end_call(edit self) {
+  tune = replace(edit @voice, [])
+  if tune.is_empty() { return }
+  @calls_made += 1
+  (average, length) = (tune.sum(pitch => Int(pitch)) / tune.size, 20 * tune.size)
+  alike = Species.all.filter(
+    species => @mood(@singers[Int(species)]) != :asleep
+      and species.lowest <= average / 500 <= species.highest
+      and species.shape == shape_of(tune)
+      and species.length / 2 <= length <= species.length * 2
+  )
+
+  nearest = alike.min_by(species => (average - (500 * species.home + 250)).abs()) else return
+  free_at = @song_of(nearest).map(at => @songs[at].end) else @now
+  edit singer = @singers[Int(nearest)]
+  singer.owes = @calls_made - 1
+  singer.ready_at = min(singer.ready_at, free_at + 400)
+}
+
+// The player calls at `pitch`, or is silent, and then one step goes by.
+fn Model.step(edit self, pitch: Pitch?) {
+  if @now == 240_000 { return }
+  if pitch is some(latest) {
+    _ = @voice.pop()
+    @voice.push(latest)
+  } else {
+    @end_call()
+  }
+
+  @now += 20
+  for band, edit habit in @habits {
+    habit = max(habit - 1, 0)
+    away = pitch.map(latest => (latest / 500 - band).abs())
+    if away == 0 { habit = min(habit + 50, 2500) }
+    if away == 1 and habit < 1250 { habit = min(habit + 25, 1250) }
+  }
+
+  if @voice.size == 400 or @now == 240_000 {
+    @end_call()
+  } else if pitch is some(latest) {
+    @voice.push(latest)
+  }
+
+  for species in Species.all { @take_turn(species) }
+}
+
+fn songs_in(chorus: Chorus, species: Species) -> List<Song> {
+  chorus.animal(species).calls.map(call => Song {
+    by: call.species,
+    band: call.band,
+    start: call.start,
+    end: call.end,
+    waited: call.waited,
+    answers: call.answer?.to,
+  })
+}
+
+data Pair { chorus: Chorus, model: Model }
+
+fn Pair.new(seed: Int) -> Pair { Pair { chorus: Chorus(seed), model: Model(seed) } }
+
+fn Pair.step(edit self, pitch: Pitch?) {
+  match pitch {
+    some(first) if @chorus.voice is none => @chorus.start_call(first)
+    some(next) => @chorus.bend_call(next)
+    none => @chorus.end_call()
+  }
+
+  @chorus.advance_to(@chorus.now + 20)
+  @model.step(pitch)
+
+  expect (@chorus.now, @chorus.player_calls.size) == (@model.now, @model.calls_made)
+  for band, habit in @model.habits { expect @chorus.habits.strength(band) == habit }
+  for singer in @model.singers {
+    animal = @chorus.animal(singer.species)
+    expect songs_in(@chorus, singer.species)
+      == @model.songs.filter(song => song.by == singer.species)
+    expect animal.perch == singer.perch
+    expect animal.mood(@chorus.now) == @model.mood(singer)
+  }
+}
+
+// To chase an animal is to call wherever it sits. A mimic's `pace` makes its call from about a
+// third as long as the animal's to over twice as long.
+type Move =
+  | stay_quiet(steps: u8)
+  | slide(from: Pitch, to: Pitch, steps: u8)
+  | chase(Species, steps: u8)
+  | mimic(Species, detune: i8, pace: u8)
+
+fn Pair.play(edit self, move: Move) {
+  match move {
+    :stay_quiet(steps) => for _ in 0..steps { @step(none) }
+    :slide(from, to, steps) => for i in 0..Int(steps) { @step(from + (to - from) * i / steps) }
+    :chase(species, steps) => for _ in 0..steps { @step(500 * @chorus.animal(species).perch) }
+    :mimic(species, detune, pace) => {
+      steps = species.length / 20 * (50 + Int(pace)) / 140
+      lowest = F64(500 * species.home + 8 * Int(detune))
+      @step(none)
+      for i in 0..steps {
+        @step(nearest_pitch(lowest + 600.0 * species.shape.height_at(F64(i) / F64(steps))))
+      }
+
+      @step(none)
+    }
+  }
+}
+
+type Moves = List<Move> where it.size <= 12
+
+test "the chorus matches the model, whatever the player does" (seed: u8, moves: Moves) {
+  var pair = Pair(seed)
+  for move in moves { pair.play(move) }
+  pair.play(:stay_quiet(200))
+}
+
+// Generated lists of moves are over before most of the animals have woken.
+test "the chorus matches the model through a whole busy morning" {
+  seed = each(0..6)
+  var pair = Pair(seed), rng = random.new(100 + seed)
+  while not pair.chorus.is_over() {
+    (species, amount) = (Species.all[rng.below(8)], u8(rng.below(256)))
+    pair.play(match rng.below(4) {
+      0 => :stay_quiet(amount)
+      1 => :slide(rng.below(8500), rng.below(8500), amount)
+      else => :mimic(species, i8(rng.between(-128, 127)), amount)
+    })
+
+    // Chasing an animal that has just been imitated drowns out its answer.
+    if rng.below(2) == 0 { pair.play(:chase(species, 60)) }
+  }
+
+  // The morning has to have tried the rarer rules.
+  songs = pair.model.songs
+  expect songs.count(song => song.answers is not none) >= 10
+  expect songs.any(song => song.answers is not none and song.end < song.start + song.by.length)
+  expect songs.any(song => song.waited >= song.by.patience)
+}
+
+test "the morning is the same at any frame rate" (seed: u8, frames: List<u8>) {
+  var (by_frames, at_once) = (Chorus(seed), Chorus(seed))
+  var time = 0
+  by_frames.start_call(2750)
+  at_once.start_call(2750)
+  for frame in frames {
+    time += frame
+    by_frames.advance_to(time)
+    expect by_frames.now == min(time / 20 * 20, 240_000)
+  }
+
+  at_once.advance_to(time)
+  expect by_frames.animals == at_once.animals and by_frames.voice == at_once.voice
+}
