@@ -63,6 +63,13 @@ async function listen(send, address) {
   const click = (name) => run(`${button(name)}.click()`)
   const space = (type) => send("Input.dispatchKeyEvent", { type, key: " ", code: "Space" })
 
+  // The stage runs from 55 Hz at its foot to 8500 cents higher at its top.
+  async function mouse(type, hertz) {
+    const stage = JSON.parse(await run(`JSON.stringify(document.getElementById("stage").getBoundingClientRect())`))
+    const y = stage.bottom - (stage.height * 1200 * Math.log2(hertz / 55)) / 8500
+    await send("Input.dispatchMouseEvent", { type, x: stage.left + 200, y, button: "left", clickCount: 1 })
+  }
+
   // Waits until the expression has been true for `lasting` milliseconds on end.
   async function expect(what, expression, lasting = 0) {
     const deadline = Date.now() + 30_000
@@ -84,6 +91,12 @@ async function listen(send, address) {
   await space("keyDown")
   await expect("the player's call is at 640 Hz", "Math.abs(loudestHertz() - 640) < 8", 500)
   await space("keyUp")
+
+  await mouse("mousePressed", 320)
+  await expect("a press calls at its height's pitch", "Math.abs(loudestHertz() - 320) < 8", 500)
+  await mouse("mouseMoved", 440)
+  await expect("the call follows the pointer up", "Math.abs(loudestHertz() - 440) < 8", 500)
+  await mouse("mouseReleased", 440)
 
   // No gap between the animals' calls is as long as four seconds.
   await click("Mute")

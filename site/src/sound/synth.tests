@@ -58,3 +58,52 @@ test "nine roars at once don't clip" {
   synth.play(List.filled(9, some(roar)))
   expect 0.5 < peak(record(edit synth, 200).0) < 1.0
 }
+
+// The amplitude of one frequency in the samples.
+fn strength_at(samples: [F64], hertz: F64) -> F64 {
+  var along = 0.0, across = 0.0
+  for i, sample in samples {
+    angle = tau * hertz * F64(i) / F64(rate)
+    along += sample * angle.cos()
+    across += sample * angle.sin()
+  }
+
+  2.0 * along.hypot(across) / F64(samples.size)
+}
+
+// Plays the tones until they've settled, and lists the multiples of 50 Hz that stand out.
+fn frequencies_heard(edit synth: Synth, tones: [Tone?]) -> List<Int> {
+  synth.play(tones)
+  _ = record(edit synth, 150)
+  (left, _) = record(edit synth, 100)
+  List.filled_by(40, i => 50 * (i + 1)).filter(hertz => strength_at(left, F64(hertz)) > 0.01)
+}
+
+test "a voice follows its tone for as long as tones keep coming, while another holds its own" {
+  var synth = Synth(F64(rate))
+  steady = Tone { hertz: 300.0, volume: 0.2 }
+  for hertz in [500, 1900, 400, 400, 400] {
+    expect frequencies_heard(edit synth, [steady, Tone { hertz: F64(hertz), volume: 0.2 }])
+      == [300, hertz]
+  }
+}
+
+test "a new call begins on its own pitch, and doesn't slide there from the last" {
+  var synth = Synth(F64(rate))
+  expect frequencies_heard(edit synth, [Tone { hertz: 2000.0, volume: 0.2 }]) == [2000]
+  expect frequencies_heard(edit synth, []) == []
+  synth.play([Tone { hertz: 200.0, volume: 0.2 }])
+  expect cycles(record(edit synth, 50).0) == 10
+}
+
+fn frequencies_of(timbre: Timbre) -> List<Int> {
+  var synth = Synth(F64(rate))
+  frequencies_heard(edit synth, [Tone { hertz: 400.0, volume: 0.2, timbre }])
+}
+
+test "brightness adds an overtone, a growl the octave below, and a flutter a tone on each side" {
+  expect frequencies_of(Timbre {}) == [400]
+  expect frequencies_of(Timbre { brightness: 0.6 }) == [400, 800]
+  expect frequencies_of(Timbre { growl: 1.0 }).has(200)
+  expect frequencies_of(Timbre { flutter: 1.0, flutter_hertz: 50.0 }) == [350, 400, 450]
+}

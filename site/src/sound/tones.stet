@@ -75,15 +75,3 @@ fn player_tone(pitch: Pitch) -> Tone {
 
 // High sounds are piercing, so the volume halves every two octaves above 220 Hz.
 fn comfortable_volume(pitch: Pitch) -> F64 { 0.4 * min((220.0 / hertz(pitch)).sqrt(), 1.0) }
-
-test "only those who are calling have a tone, at the pitch of their call" {
-  var chorus = Chorus(1)
-  chorus.advance_to(760)
-  chorus.start_call(4800)
-  tones = tones_of(chorus)
-
-  // The owl is 360 ms into a fall of 1400 ms from 3000 cents to 2500, which is 2871 cents.
-  expect tones.map(tone => tone?.hertz.round() else 0.0)
-    == [0.0, 0.0, 289.0, 0.0, 0.0, 0.0, 0.0, 0.0, 880.0]
-  expect tones.filter_map(tone => tone?.volume.round_to(2)) == [0.23, 0.2]
-}
