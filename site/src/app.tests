@@ -37,6 +37,19 @@ test "an interruption ends the call and stops the clock, until play resumes" {
   expect tab.texts(countdown) == ["Sunrise in 3:57"]
 }
 
+test "the welcome's chorus can't be paused, and so can't be resumed as a game" {
+  tab = open_tab("/")
+  tab.press(each("p", "?"))
+  expect tab.is_visible("Join the chorus") and tab.count(css("dialog")) == 0
+}
+
+test "when the page stalls, the forest moves on by only a quarter of a second a frame" {
+  tab = begin()
+  tab.set_frame_rate(1)
+  wait(10s)
+  expect tab.texts(countdown) == ["Sunrise in 3:58"]
+}
+
 test "the buttons pause, mute and help, and then give the keys back to the forest" {
   tab = begin()
   tab.click("Unmute")

@@ -63,6 +63,51 @@ test "Space calls, and the arrows bend the call" {
   expect not playing.is_calling(tab) and tab.count(player_ribbons) == 1
 }
 
+test "Up raises the call itself, and the pitch stays put once the key is lifted" {
+  tab = begin()
+  tab.key_down("space")
+  tab.key_down("up")
+  wait(1s)
+  tab.key_up("up")
+  reached = tab.texts(css(".aim"))
+  wait(1s)
+  tab.key_up("space")
+  expect register_aimed_at(tab) == "whistle" and tab.texts(css(".aim")) == reached
+  expect tab.has_text(css(".caption"), "Your rising whistle")
+}
+
+test "the right button doesn't call, and nor does Space with a modifier" {
+  tab = begin()
+  tab.right_click(stage)
+  for keys in ["ctrl+space", "alt+space", "meta+space"] { tab.press_in(stage, keys) }
+  expect tab.count(player_ribbons) == 0
+  tab.click(stage)
+  tab.press_in(stage, "space")
+  expect tab.count(player_ribbons) == 2
+}
+
+test "the keys neither bend nor end a call that the pointer is holding" {
+  tab = begin()
+  aim_at(tab, 6000)
+  tab.pointer_down()
+  tab.key_down("down")
+  wait(1s)
+  tab.press("space")
+  tab.key_up("down")
+  expect playing.is_calling(tab)
+  tab.pointer_up()
+  expect tab.has_text(css(".caption"), "Your level whistle") and tab.count(player_ribbons) == 1
+}
+
+test "the pointer neither bends nor ends a call that Space is holding" {
+  tab = begin()
+  tab.key_down("space")
+  draw(tab, [700, 8000], 400ms)
+  expect playing.is_calling(tab)
+  tab.key_up("space")
+  expect tab.has_text(css(".caption"), "Your level hoot") and tab.count(player_ribbons) == 1
+}
+
 test "a key that's still held when the breath runs out doesn't start another call" {
   tab = begin()
   tab.focus(stage)
