@@ -15,6 +15,16 @@ test "an answer isn't announced until it has begun" {
   expect latest_call(chorus, :bat) == "Your level roar lasted 0.9 s. The Barrel Toad answered you!"
 }
 
+test "an earlier answer isn't announced as the answer to a new call" {
+  var chorus = after_level_call(1700, 900)
+  chorus.advance_to(5000)
+  expect chorus.answering_count() == 1
+  chorus.start_call(1700)
+  chorus.advance_to(5600)
+  chorus.end_call()
+  expect latest_call(chorus, none) == "Your level roar lasted 0.6 s. The Barrel Toad heard that…"
+}
+
 test "a miss gets advice for the nearest animal, or for the one that's being studied" {
   chorus = after_level_call(2400, 200)
   expect latest_call(chorus, none)

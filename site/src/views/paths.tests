@@ -10,6 +10,11 @@ test "a ribbon goes out along its top and back along its bottom" {
   expect ribbon(samples) == "M0,8000 20,6925 20,7075 0,8000Z"
 }
 
+test "a call that's broken off is drawn only as far as it went" {
+  outline = call_ribbon(Call { ..croak(3, 1000), end: 1300 })
+  expect outline.contains(" 1300,6750 1300,6750 ") and not outline.contains(" 1320,")
+}
+
 test "a wait leads up to its call" {
   expect wait_before(Call { ..croak(3, 5000), waited: 1200 }) == "M3800,6750 H5000"
 }
