@@ -66,6 +66,19 @@ pub fn Chorus.bend_call(edit self, pitch: Pitch) {
 }
 
 pub fn Chorus.end_call(edit self) {
+  // A call is recorded just once, so it can't draw a second answer under another number.
+  claim @voice is none
+  claim if (old @voice) is some(made) {
+    @player_calls == old @player_calls + [made]
+  } else {
+    identical(self, old self)
+  }
+
+  // No sleeper is asked to answer.
+  claim if @answerers.get(old @player_calls.size) is some(chosen) {
+    old @animal(chosen).is_awake(@now)
+  }
+
   // If the call resembles that of any animal that's awake, the nearest of those owes its tune back.
   // At worst it has just begun a call, is drowned out as that ends, and takes 900 ms to recover.
   claim if (old @voice) is some(made) {
