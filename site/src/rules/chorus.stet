@@ -139,12 +139,7 @@ pub fn Chorus.advance_to(edit self, time: Int) {
   // Only a later call of the player's can stop an answer from coming in time.
   claim if @player_calls.size == old @player_calls.size { @keeps_promises_of(old self) }
 
-  while @now + step_length <= time and not @is_over() {
-    invariant @player_calls.size >= old @player_calls.size
-    invariant if @player_calls.size == old @player_calls.size { @keeps_promises_of(old self) }
-
-    @step()
-  }
+  while @now + step_length <= time and not @is_over() { @step() }
 }
 
 fn Chorus.step(edit self) {
