@@ -40,7 +40,8 @@ test "each pitch of any tune comes back in its turn, to within a cent" (
   sorted = tune.sorted()
   (lowest, highest) = (sorted[0], sorted[tune.size - 1])
   for i, pitch in tune {
-    time = 1000 + species.length * (2 * i + 1) / (2 * tune.size)
+    // A pitch may last only 1.25 ms, so this takes the millisecond that's nearest its middle.
+    time = 1000 + (species.length * (2 * i + 1) + tune.size) / (2 * tune.size)
     from_middle = 250 * (2 * pitch - lowest - highest) / max(highest - lowest, 500)
     expect (answer.pitch_at(time) - (500 * band + 250 + from_middle)).abs() <= 1
   }
