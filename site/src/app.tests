@@ -63,6 +63,15 @@ test "the buttons pause, mute and help, and then give the keys back to the fores
   }
 }
 
+test "after a click on Unmute, Space calls and doesn't mute again" {
+  tab = begin()
+  tab.click("Unmute")
+  tab.key_down("space")
+  expect is_calling(tab)
+  tab.key_up("space")
+  expect tab.is_visible("Mute")
+}
+
 test "starting over forgets the player's calls" {
   tab = begin()
   tab.press("space")
