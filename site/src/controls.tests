@@ -117,6 +117,23 @@ test "a key that's still held when the breath runs out doesn't start another cal
   expect not playing.is_calling(tab) and tab.count(player_ribbons) == 1
 }
 
+// This finds the buttons by where they're drawn, so it covers any that are added later.
+test "whatever is clicked, the keys work in the forest as soon as play goes on" {
+  set_time_limit(120s)
+  tab = begin()
+  parts = tab.bounding_boxes(css(each("button", "h1, header p, .caption", "#stage")))
+  expect not parts.is_empty()
+  for part in parts {
+    tab.point_at(css("main"), part.x + part.width / 2.0, part.y + part.height / 2.0)
+    tab.pointer_down()
+    tab.pointer_up()
+    if tab.count(css("dialog")) > 0 { tab.press("escape") }
+    tab.key_down("space")
+    expect playing.is_calling(tab)
+    tab.key_up("space")
+  }
+}
+
 test "losing the focus lets go of the keys" {
   tab = begin()
   tab.focus(stage)
