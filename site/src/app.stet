@@ -2,6 +2,7 @@
 import widgets/toasts
 import widgets/tooltips
 import ./commands
+import ./controls
 import ./morning
 import ./rules/animal { Animal }
 import ./rules/chorus { Chorus }
@@ -21,7 +22,12 @@ view Page() {
 
   <main class="forest dark" on.keydown={commands.press(event)}>
     <Scenery daylight={morning.daylight}/>
-    <div class="game" inert={@is_welcoming}>
+    <div
+      class="game"
+      role="presentation"
+      inert={@is_welcoming}
+      on.click={controls.give_keys_to_forest()}
+    >
       <div class.unseen={@is_welcoming}><TopBar/></div>
       <Stage/>
       <div class.unseen={@is_welcoming}><guide.Caption/><guide.Cards/></div>

@@ -92,10 +92,14 @@ task glide {
   }
 }
 
-// Whenever play starts or resumes, the keys go to the forest and not to the last button pressed.
-task focus_stage {
+// During play, Space should make a call, and not press the last button again.
+pub fn give_keys_to_forest() {
+  if morning.phase == :playing { Window.focus("stage") }
+}
+
+task focus_when_play_resumes {
   run while morning.phase == :playing
 
   await next_draw()
-  Window.focus("stage")
+  give_keys_to_forest()
 }

@@ -12,9 +12,6 @@ var studied: Species? = none
 
 fn toggle_study(species: Species) {
   @studied = if @studied == species { none } else { species }
-
-  // Space should make the call that's being taught, and not press the card again.
-  Window.focus("stage")
 }
 
 task close_lesson_at_sunrise {
