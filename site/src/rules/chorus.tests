@@ -173,6 +173,15 @@ test "an animal that's drowned out while it owes an answer gives it once it has 
     == [(1600, 2340, false), (3240, 4140, true)]
 }
 
+// In this morning, the toad is waiting for a gap as the sun comes up.
+test "an imitation that's held until sunrise is too late for an answer" {
+  var chorus = Chorus(1)
+  chorus.advance_to(239_100)
+  hold(edit chorus, 3, 2000)
+  expect resembles(chorus.player_calls[0], :toad)
+  expect chorus.answering_count() == 0
+}
+
 test "nobody answers a call that's like no animal's" {
   var chorus = Chorus(1)
   chorus.advance_to(40_000)
