@@ -32,6 +32,10 @@ pub type Chorus {
   claim every animal in @animals {
     every call in animal.calls { call.start <= @now }
   }
+  // Every call that's recorded, and so counted, began while there was still time to hear it.
+  claim every animal in @animals {
+    every call in animal.calls { call.start < sunrise }
+  }
   // No call of the player's lasts more than eight seconds.
   claim if @voice is some(call) { call.pitches.size * step_length <= 8000 }
   claim every call in @player_calls { call.pitches.size * step_length <= 8000 }
