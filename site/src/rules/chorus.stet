@@ -109,11 +109,13 @@ spec fn Chorus.may_answer(self, call: PlayerCall, species: Species) -> Bool {
   @animal(species).is_awake(@now) and resembles(call, species)
 }
 
-// Whether the animal has begun its answer, or else still has time to and will be free by then.
+// Whether the animal has begun its answer, or else still has time to and will be free by then. One
+// that's due after the morning's last turn may never come.
 pub spec fn Chorus.answers_by(self, species: Species, number: Int, due: Int) -> Bool {
   animal = @animal(species)
+  latest_turn = min(@now, sunrise - step_length)
   animal.has_taken_up(number)
-    and (not animal.owes_answer(number) or (@now < due and animal.is_free_by(due)))
+    and (not animal.owes_answer(number) or (latest_turn < due and animal.is_free_by(due)))
 }
 
 pub spec fn Chorus.keeps_promises_of(self, earlier: Chorus) -> Bool {
@@ -152,7 +154,7 @@ fn Chorus.step(edit self) {
 
   @now += step_length
   @step_player()
-  @step_animals()
+  if not @is_over() { @step_animals() }
 }
 
 fn Chorus.step_player(edit self) {
@@ -167,6 +169,8 @@ fn Chorus.step_player(edit self) {
 
 // The animals take turns, so that two of them can't both take the same opening.
 fn Chorus.step_animals(edit self) {
+  proved require not @is_over()
+
   claim every turn in 0..@animals.size { @took_turn_rightly(turn, old @animals) }
   claim every turn, animal in @animals { animal.is_punctual(old @animals[turn], @now) }
 
@@ -187,6 +191,8 @@ spec fn Chorus.took_turn_rightly(self, turn: Int, before: [Animal]) -> Bool {
 }
 
 fn Chorus.give_turn(edit self, species: Species) {
+  proved require not @is_over()
+
   claim @around(species, old @animals).justifies(old @animal(species).calls, @animal(species).calls)
 
   heard = @heard_by(species)

@@ -145,6 +145,7 @@ fn Model.step(edit self, pitch: Pitch?) {
     @voice.push(latest)
   }
 
+  if @now == 240_000 { return }
   for species in Species.all { @take_turn(species) }
 }
 
