@@ -72,6 +72,14 @@ test "after a click on Unmute, Space calls and doesn't mute again" {
   expect tab.is_visible("Mute")
 }
 
+test "holding M until it repeats unmutes, and doesn't mute again" {
+  tab = begin()
+  tab.key_down("m")
+  tab.key_repeat("m")
+  tab.key_up("m")
+  expect tab.is_visible("Mute")
+}
+
 test "starting over forgets the player's calls" {
   tab = begin()
   tab.press("space")
