@@ -80,6 +80,19 @@ test "holding M until it repeats unmutes, and doesn't mute again" {
   expect tab.is_visible("Mute")
 }
 
+test "every shortcut acts when its key goes down, and not again while it's held" {
+  key = commands.all[each(0..commands.all.size)].keys
+  tab = begin()
+  before = tab.screen()
+  tab.key_down(key)
+  after = tab.screen()
+  expect after != before
+  for _ in 0..3 {
+    tab.key_repeat(key)
+    expect tab.screen() == after
+  }
+}
+
 test "starting over forgets the player's calls" {
   tab = begin()
   tab.press("space")
