@@ -14,6 +14,7 @@ pub const all: List<Command<Action>> = [
 var listener = Listener()
 
 pub fn press(event: KeyEvent) {
+  if event.repeat { return }
   if @listener.press(event, all) is some(chosen) { run(chosen) }
 }
 
