@@ -39,6 +39,8 @@ pub type Animal {
   claim every call in @calls {
     call.start + 240 <= call.end and call.start <= @last_heard_at
   }
+  // It never wants to call again before its call is over.
+  claim every call in @calls { call.end <= @ready_at }
   // It sits where it last called, unless it was drowned out there.
   claim if @calls.last() is some(call) {
     @perch == call.band or call.end < call.start + @species.length
@@ -100,6 +102,8 @@ pub spec fn Animal.has_taken_up(self, player_call: Int) -> Bool {
 
 pub spec fn Animal.owes(self, answer: Answer) -> Bool { identical(@owed, some(answer)) }
 
+pub spec fn Animal.has_patience_at(self, now: Int) -> Bool { now < @ready_at + @species.patience }
+
 // Whether it will be ready to call by then, even if it's drowned out at the last moment.
 pub spec fn Animal.is_free_by(self, time: Int) -> Bool {
   @ready_at <= time and every call in @calls { call.end + recovery <= time }
@@ -118,14 +122,13 @@ pub spec fn Animal.is_punctual(self, before: Animal, now: Int) -> Bool {
 // of a call, it finishes that first.
 pub fn Animal.invite(edit self, now: Int, answer: Answer) {
   proved require not @has_taken_up(answer.to)
+  proved require every call in @calls { call.start <= now }
 
   claim @owes(answer) and identical(@calls, old @calls)
 
   // Being imitated never makes an animal wait longer.
   claim @ready_at <= old @ready_at
-  claim if every call in @calls { call.start <= now } {
-    @is_free_by(now + @species.length + recovery)
-  }
+  claim @is_free_by(now + @species.length + recovery)
 
   @owed = answer
   free_at = @call_at(now)?.end else now
@@ -147,6 +150,7 @@ pub fn Animal.act(edit self, now: Int, heard: Soundscape, edit rng: Rng) {
   // its patience.
   claim (@calls.size > old @calls.size)
     == (old @wants_to_call(now) and (has_opening or is_out_of_patience or is_answering))
+  claim @has_patience_at(now)
   claim every number: Int { @has_taken_up(number) == old @has_taken_up(number) }
 
   // What it owes goes into its very next call, unchanged and in time.
@@ -161,6 +165,11 @@ pub fn Animal.act(edit self, now: Int, heard: Soundscape, edit rng: Rng) {
   claim every new in (old @calls.size)..@calls.size {
     @calls[new].end == now + @species.length
       and 3 * @species.rest <= 4 * (@ready_at - @calls[new].end) <= 5 * @species.rest
+  }
+
+  // Nothing puts its next call off, except being drowned out, and then only by 900 ms.
+  claim if @calls.size == old @calls.size {
+    @ready_at <= (if identical(@calls, old @calls) { old @ready_at } else { now + 900 })
   }
 
   // Nothing changes a call once it has begun, except being drowned out, which ends it there.

@@ -142,6 +142,29 @@ fn Chorus.answerer_of(self, call: PlayerCall) -> Species? {
 
 // Takes as many whole steps as fit before `time`, and stops at sunrise.
 pub fn Chorus.advance_to(edit self, time: Int) {
+  // The clock does move on, and no further than it's asked to.
+  claim @now > time - step_length or @now >= sunrise
+  claim old @now <= @now <= max(old @now, time)
+
+  // Nobody is passed over. An animal calls before its patience runs out, or as it does.
+  claim if old @now < @now < sunrise {
+    every animal in @animals { animal.has_patience_at(@now) }
+  }
+
+  // The player's call grows with the clock, so the limit on its length is a limit in time.
+  claim if @voice is some(call) {
+    (old @voice) is some(earlier)
+      and (call.pitches.size - earlier.pitches.size) * step_length == @now - old @now
+  }
+
+  // While the player is silent, every habit fades by one in each step.
+  claim if (old @voice) is none {
+    every band: Band {
+      @habits.strength(band) * step_length
+        == max((old @habits.strength(band)) * step_length - (@now - old @now), 0)
+    }
+  }
+
   // Only a later call of the player's can stop an answer from coming in time.
   claim if @player_calls.size == old @player_calls.size { @keeps_promises_of(old self) }
 
@@ -173,12 +196,14 @@ fn Chorus.step_animals(edit self) {
 
   claim every turn in 0..@animals.size { @took_turn_rightly(turn, old @animals) }
   claim every turn, animal in @animals { animal.is_punctual(old @animals[turn], @now) }
+  claim every animal in @animals { animal.has_patience_at(@now) }
 
   for at, species in Species.all {
     invariant @now == old @now
     invariant every turn in at..@animals.size { identical(@animals[turn], old @animals[turn]) }
     invariant every turn in 0..at { @took_turn_rightly(turn, old @animals) }
     invariant every turn in 0..at { @animals[turn].is_punctual(old @animals[turn], @now) }
+    invariant every turn in 0..at { @animals[turn].has_patience_at(@now) }
 
     @give_turn(species)
   }
