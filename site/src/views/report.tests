@@ -1,4 +1,4 @@
-import test_tabs { css, wait }
+import test_tabs { becomes_true, css, wait }
 import ../playing { begin, draw, is_calling }
 
 with test_tabs
@@ -45,4 +45,16 @@ test "sunrise ends a held call, outlasts a press of Space, and leads to another 
   wait(1500ms)
   expect tab.count(css(".lesson")) == 0
   expect tab.texts(css("header p")) == ["0 of 8 answered", "Sunrise in 3:59"]
+}
+
+// On a large screen, the button appears over the toad's band, where the player may be tapping.
+test "a tap that was meant for the forest doesn't throw the morning's chart away" {
+  set_time_limit(120s)
+  tab = begin()
+  tab.set_frame_rate(4)
+  wait(239s)
+  expect becomes_true(3s, () => tab.is_visible("The sun is up"))
+  wait(500ms)
+  if tab.is_enabled("Another dawn") { tab.click("Another dawn") }
+  expect tab.is_visible("The sun is up")
 }
