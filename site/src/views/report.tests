@@ -47,14 +47,22 @@ test "sunrise ends a held call, outlasts a press of Space, and leads to another 
   expect tab.texts(css("header p")) == ["0 of 8 answered", "Sunrise in 3:59"]
 }
 
-// On a large screen, the button appears over the toad's band, where the player may be tapping.
-test "a tap that was meant for the forest doesn't throw the morning's chart away" {
+// The dialog opens over the forest, so any of its buttons may appear under the player's finger.
+test "no tap or key that was meant for the forest throws the morning's chart away" {
   set_time_limit(120s)
   tab = begin()
   tab.set_frame_rate(4)
   wait(239s)
   expect becomes_true(3s, () => tab.is_visible("The sun is up"))
-  wait(500ms)
-  if tab.is_enabled("Another dawn") { tab.click("Another dawn") }
-  expect tab.is_visible("The sun is up")
+  for _ in 0..3 {
+    for key in ["space", "up", "down"] { tab.press(key) }
+    for label in tab.texts(css("dialog button")) {
+      if tab.is_enabled(label) { tab.click(label) }
+      expect tab.is_visible("The sun is up")
+    }
+
+    wait(250ms)
+  }
+
+  expect becomes_true(1s, () => tab.is_enabled("Another dawn"))
 }
