@@ -20,10 +20,21 @@ pub view Paused() {
 
 // The player may still be tapping or pressing Space as this opens, and neither should dismiss it.
 pub view Sunrise() {
+  var has_been_seen = false
+
+  task wait_to_be_seen {
+    await sleep(1s)
+    @has_been_seen = true
+  }
+
   <dialog.AlertDialog class="report" aria-label="Sunrise" on.close={morning.show_welcome()}>
     <h2 tabindex="-1" autofocus>"The sun is up"</h2>
     <Report/>
-    <footer><button class="primary" on.click={morning.begin()}>"Another dawn"</button></footer>
+    <footer>
+      <button class="primary" disabled={not @has_been_seen} on.click={morning.begin()}>
+        "Another dawn"
+      </button>
+    </footer>
   </dialog.AlertDialog>
 }
 
