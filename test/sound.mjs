@@ -105,6 +105,14 @@ async function listen(send, address) {
   await expect("the animals are heard again", "loudestHertz() > 0")
   await click("Pause")
   await expect("Pause silences the forest", "loudestHertz() == 0", 500)
+
+  const hasNotice = `document.body.textContent.includes("can't play the forest's sound")`
+  await expect("a browser with sound shows no notice", `!${hasNotice}`)
+  await send("Page.addScriptToEvaluateOnNewDocument", { source: "delete window.AudioContext" })
+  await send("Page.navigate", { url: address })
+  await expect("the page loads without audio", `!!${button("Join the chorus")}`)
+  await click("Join the chorus")
+  await expect("a browser without sound says so", hasNotice)
 }
 
 const profile = mkdtempSync(join(tmpdir(), "dawn-"))
