@@ -2,6 +2,7 @@
 import random { Rng }
 import ./animal { Animal }
 import ./answer { Answer }
+import ./beat { Rhythm }
 import ./habits { Habits }
 import ./likeness { distance, most_alike, resembles }
 import ./pitch { Band, Pitch, band_of }
@@ -23,6 +24,7 @@ pub type Chorus {
   pub readonly player_calls: List<PlayerCall> = [],
   pub readonly answerers: Map<Int, Species> = Map(),
   pub readonly habits: Habits = Habits(),
+  pub readonly rhythm: Rhythm = Rhythm(),
   rng: Rng,
 }
   // There's one animal of each species.
@@ -62,7 +64,9 @@ pub fn Chorus.answering_count(self) -> Int { @animals.count(animal => animal.ans
 
 // The player has one voice, so this does nothing in the middle of a call.
 pub fn Chorus.start_call(edit self, pitch: Pitch) {
-  if @voice is none and not @is_over() { @voice = PlayerCall(@now, pitch) }
+  if @voice is not none or @is_over() { return }
+  @voice = PlayerCall(@now, pitch)
+  @rhythm.start_call(@now)
 }
 
 pub fn Chorus.bend_call(edit self, pitch: Pitch) {
@@ -100,6 +104,7 @@ pub fn Chorus.end_call(edit self) {
   call = @voice.take() else return
   number = @player_calls.size
   @player_calls.push(call)
+  @rhythm.end_call(@now, @player_calls)
   species = @answerer_of(call) else return
   @answerers[number] = species
   @animals[Int(species)].invite(@now, Answer(number, call))
@@ -176,6 +181,7 @@ fn Chorus.step(edit self) {
   claim if @player_calls.size == old @player_calls.size { @keeps_promises_of(old self) }
 
   @now += step_length
+  @rhythm.lapse_if_late(@now)
   @step_player()
   if not @is_over() { @step_animals() }
 }

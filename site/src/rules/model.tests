@@ -19,13 +19,17 @@ data Singer {
   drowned_for: Int = 0,
 }
 
-// `voice` is empty while the player is silent.
+// `voice` is empty while the player is silent. `starts` has the time at which each of their calls
+// began, and `beat` is the interval of their beat.
 data Model {
   now: Int = 0,
   singers: List<Singer>,
   songs: List<Song> = [],
   voice: List<Pitch> = [],
   calls_made: Int = 0,
+  starts: List<Int> = [],
+  last_length: Int = 0,
+  beat: Int? = none,
   habits: [Int; 17] = [0; 17],
   rng: Rng,
 }
@@ -102,10 +106,30 @@ fn Model.take_turn(edit self, species: Species) {
   @singers[Int(species)] = singer
 }
 
+fn Model.last_start(self) -> Int { @starts[@starts.size - 1] }
+
+fn Model.expected_at(self) -> Int? { @beat.map(interval => @last_start() + interval) }
+
+fn Model.start_call(edit self) {
+  if @expected_at() is some(expected) and not (expected - 500 <= @now <= expected + 500) {
+    @beat = none
+  }
+
+  @starts.push(@now)
+}
+
+fn Model.learn_beat(edit self) {
+  @last_length = @now - @last_start()
+  if @beat is not none or @starts.size < 3 { return }
+  gaps = [2, 1].map(back => @starts[@starts.size - back] - @starts[@starts.size - back - 1])
+  if gaps.all(gap => 3000 <= gap <= 12_000) and -500 <= gaps[0] - gaps[1] <= 500 { @beat = gaps[1] }
+}
+
 fn Model.end_call(edit self) {
   tune = replace(edit @voice, [])
   if tune.is_empty() { return }
   @calls_made += 1
+  @learn_beat()
   (average, length) = (tune.sum(pitch => Int(pitch)) / tune.size, 20 * tune.size)
   alike = Species.all.filter(
     species => @mood(@singers[Int(species)]) != :asleep
@@ -125,7 +149,7 @@ fn Model.end_call(edit self) {
 fn Model.step(edit self, pitch: Pitch?) {
   if @now == 240_000 { return }
   if pitch is some(latest) {
-    _ = @voice.pop()
+    if @voice.pop() is none { @start_call() }
     @voice.push(latest)
   } else {
     @end_call()
@@ -145,6 +169,7 @@ fn Model.step(edit self, pitch: Pitch?) {
     @voice.push(latest)
   }
 
+  if @expected_at() is some(expected) and @now - expected > 500 { @beat = none }
   if @now == 240_000 { return }
   for species in Species.all { @take_turn(species) }
 }
@@ -175,6 +200,7 @@ fn Pair.step(edit self, pitch: Pitch?) {
   @model.step(pitch)
 
   expect (@chorus.now, @chorus.player_calls.size) == (@model.now, @model.calls_made)
+  expect @chorus.rhythm.beat?.expected_at == @model.expected_at()
   for band, habit in @model.habits { expect @chorus.habits.strength(band) == habit }
   for singer in @model.singers {
     animal = @chorus.animal(singer.species)
@@ -185,13 +211,17 @@ fn Pair.step(edit self, pitch: Pitch?) {
   }
 }
 
+type Wobble = Int where 0 <= it <= 30
+
 // To chase an animal is to call wherever it sits. A mimic's `pace` makes its call from about a
-// third as long as the animal's to over twice as long.
+// third as long as the animal's to over twice as long. To keep time is to make several calls
+// about 20 * (140 + `period`) ms apart, each up to `wobble` steps off.
 type Move =
   | stay_quiet(steps: u8)
   | slide(from: Pitch, to: Pitch, steps: u8)
   | chase(Species, steps: u8)
   | mimic(Species, detune: i8, pace: u8)
+  | keep_time(pitch: Pitch, period: u8, steps: u8, wobble: Wobble)
 
 fn Pair.play(edit self, move: Move) {
   match move {
@@ -207,6 +237,11 @@ fn Pair.play(edit self, move: Move) {
       }
 
       @step(none)
+    }
+    :keep_time(pitch, period, steps, wobble) => for off in [0, 0, 1, -1, 1] {
+      for i in 0..140 + Int(period) + off * wobble {
+        @step(if i <= steps { pitch } else { none })
+      }
     }
   }
 }
@@ -240,6 +275,20 @@ test "the chorus matches the model through a whole busy morning" {
   expect songs.count(song => song.answers is not none) >= 10
   expect songs.any(song => song.answers is not none and song.end < song.start + song.by.length)
   expect songs.any(song => song.waited >= song.by.patience)
+}
+
+test "the chorus matches the model through a whole morning of keeping and losing the beat" {
+  seed = each(0..4)
+  var pair = Pair(seed), rng = random.new(200 + seed), beats = 0
+  while not pair.chorus.is_over() {
+    (period, steps) = (u8(rng.below(256)), u8(rng.below(160)))
+    pair.play(:keep_time(rng.below(8500), period, steps, rng.below(31)))
+    if pair.model.beat is not none { beats += 1 }
+    pair.play(:mimic(Species.all[rng.below(8)], 0, 90))
+  }
+
+  // The morning has to have tried the rules of the beat.
+  expect beats >= 2
 }
 
 test "the morning is the same at any frame rate" (seed: u8, frames: List<u8>) {
