@@ -138,7 +138,7 @@ pub fn Animal.invite(edit self, now: Int, answer: Answer) {
 // Does whatever the animal does at this moment, given what it hears.
 pub fn Animal.act(edit self, now: Int, heard: Soundscape, edit rng: Rng) {
   spec is_answering = (old @owed) is not none
-  spec has_opening = heard.is_open(heard.least_crowded(old @species))
+  spec has_opening = heard.is_open(heard.least_crowded(old @species), now + (old @species).length)
   spec is_out_of_patience = now - (old @ready_at) >= (old @species).patience
 
   // Each call is in the least crowded band of the animal's range.
@@ -197,9 +197,9 @@ fn Animal.listen(edit self, now: Int, heard: Soundscape, edit rng: Rng) {
   proved require @wants_to_call(now)
 
   band = heard.least_crowded(@species)
-  if @owed is none and not heard.is_open(band) and @patience_left(now) > 0 { return }
-
   end = now + @species.length
+  if @owed is none and not heard.is_open(band, end) and @patience_left(now) > 0 { return }
+
   waited = now - @ready_at
   @calls.push(Call { species: @species, band, start: now, end, waited, answer: @owed.take() })
   @perch = band

@@ -65,3 +65,9 @@ test "its rests vary over the whole of their range" {
   rests = List.filled_by(owl.calls.size - 1, i => owl.calls[i + 1].start - owl.calls[i].end)
   expect rests.any(rest => rest < 3300) and rests.any(rest => rest > 4700)
 }
+
+// An animal whose last call ended then, and whose rest will end at `ready_at`.
+pub fn resting(species: Species, since: Int, ready_at: Int) -> Animal {
+  call = Call { species, band: species.home, start: since - species.length, end: since }
+  Animal { species, perch: species.home, calls: [call], ready_at, last_heard_at: since }
+}

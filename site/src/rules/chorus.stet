@@ -233,16 +233,17 @@ fn Chorus.give_turn(edit self, species: Species) {
 fn Chorus.player_band(self) -> Band? { @voice.map(call => band_of(call.latest_pitch())) }
 
 spec fn Chorus.around(self, listener: Species, animals: [Animal]) -> Surroundings {
-  Surroundings { listener, now: @now, animals, voice: @voice, habits: @habits }
+  Surroundings { listener, now: @now, animals, voice: @voice, habits: @habits, beat: @rhythm.beat }
 }
 
 fn Chorus.heard_by(self, listener: Species) -> Soundscape {
   spec around = @around(listener, @animals)
   claim around.sounds_like(result)
 
-  var heard = Soundscape { player: @player_band(), habits: @habits }
+  var heard = Soundscape { player: @player_band(), habits: @habits, beat: @rhythm.beat }
   for at, other in @animals {
     invariant heard.player == @player_band() and heard.habits == @habits
+    invariant heard.beat == @rhythm.beat
     invariant heard.voices.size == @animals[..at].count(animal => around.hears(animal))
     invariant every band: Band {
       heard.noise(band)

@@ -1,3 +1,5 @@
+import ./animal { resting }
+import ./performing { after_calls, call, hoot }
 import ./pitch { middle_of, nearest_pitch }
 
 fn pass(edit chorus: Chorus, time: Int) { chorus.advance_to(chorus.now + time) }
@@ -213,4 +215,48 @@ test "whatever the player does, nobody is kept waiting beyond their patience" (
       expect 0 < silence <= species.rest * 5 / 4 + species.patience + step_length
     }
   }
+}
+
+// It's 46 s. The player has a beat of 6 s, calls for 2 s and is expected at 50 s, so the kept time
+// is 49.5 to 52.5 s. All but the given animals rest until sunrise.
+pub fn expected_at_50(animals: [Animal]) -> Chorus {
+  var chorus = after_calls([32_000, 38_000, 44_000])
+  chorus.habits = Habits()
+  chorus.animals = Species.all.map(species => resting(species, 40_000, sunrise))
+  for animal in animals { chorus.animals[Int(animal.species)] = animal }
+  chorus
+}
+
+// When each of the animal's new calls began, and how long it had waited.
+fn entrances(chorus: Chorus, species: Species) -> List<(Int, Int)> {
+  chorus.animal(species).calls[1..].map(call => (call.start, call.waited))
+}
+
+test "with a beat, the owl calls if it can finish by the kept time, even beside three others" {
+  others = [Species.howler, :wren, :cicada].map(species => resting(species, 40_000, 46_600))
+  var chorus = expected_at_50(others + [resting(:owl, 44_000, 48_100)])
+  chorus.advance_to(48_100)
+  expect entrances(chorus, :owl) == [(48_100, 0)]
+  expect chorus.animals.count(animal => animal.mood(48_100) == :calling) == 4
+}
+
+test "if it can't finish by then, it waits until the player's call is over" {
+  var chorus = expected_at_50([resting(:owl, 44_000, 48_200)])
+  call(edit chorus, 50_000, 2000)
+  chorus.advance_to(53_000)
+  expect entrances(chorus, :owl) == [(52_020, 3820)]
+}
+
+test "an animal that was making room calls as soon as the beat has lapsed" {
+  var chorus = expected_at_50([resting(:owl, 44_000, 48_200)])
+  chorus.advance_to(53_000)
+  expect entrances(chorus, :owl) == [(50_520, 2320)]
+}
+
+test "patience runs out even in the kept time, and the player keeps their beat" {
+  (ready_at, start) = each((50_200, 51_200), (49_800, 50_800))
+  var chorus = expected_at_50([resting(:wren, 47_200, ready_at)])
+  call(edit chorus, 50_000, 2000)
+  expect entrances(chorus, :wren) == [(start, 1000)]
+  expect chorus.rhythm.beat?.expected_at == 56_000
 }

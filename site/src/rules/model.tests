@@ -73,6 +73,15 @@ fn Model.best_band(self, species: Species) -> Int {
   ranking.sorted()[0].2
 }
 
+fn Model.has_opening(self, species: Species) -> Bool {
+  has_room = match @expected_at() {
+    some(expected) => @voice.is_empty() and @now + species.length <= expected - 500
+    none => @rivals(species).size < 3
+  }
+
+  has_room and @noise(species, @best_band(species)) == 0
+}
+
 fn Model.take_turn(edit self, species: Species) {
   var singer = @singers[Int(species)]
   if @song_of(species) is some(at) {
@@ -93,8 +102,7 @@ fn Model.take_turn(edit self, species: Species) {
     }
   } else if @now >= singer.ready_at {
     (band, waited, end) = (@best_band(species), @now - singer.ready_at, @now + species.length)
-    has_opening = @noise(species, band) == 0 and @rivals(species).size < 3
-    if has_opening or waited >= species.patience or singer.owes is not none {
+    if @has_opening(species) or waited >= species.patience or singer.owes is not none {
       @songs.push(Song { by: species, band, start: @now, end, waited, answers: singer.owes })
       rest = species.rest * @rng.between(75, 125) / 100
       singer = Singer { species, perch: band, ready_at: end + rest, idle_mood: :resting }

@@ -1,4 +1,5 @@
 // The forest as one animal hears it, and how that animal chooses a band.
+import ./beat { Beat }
 import ./habits { Habits }
 import ./pitch { Band }
 import ./species { Species }
@@ -6,7 +7,7 @@ import ./species { Species }
 // This much noise in an animal's band drowns it out.
 const drowning_noise = 3
 
-// There's no opening in any band while this many animals are calling.
+// Unless the player has a beat, there's no opening in any band while this many animals are calling.
 const most_voices = 3
 
 const crowding_per_noise = 1000
@@ -19,6 +20,7 @@ pub data Soundscape {
   perches: List<Band> = [],
   player: Band? = none,
   habits: Habits = Habits(),
+  beat: Beat? = none,
 }
 
 table animal_noise(bands_away: Int) -> Int {
@@ -47,8 +49,11 @@ pub fn Soundscape.crowding(self, band: Band) -> Int {
   @noise(band) * crowding_per_noise + @habits.strength(band) + from_neighbor
 }
 
-pub fn Soundscape.is_open(self, band: Band) -> Bool {
-  @noise(band) == 0 and @voices.size < most_voices
+// Whether there's an opening for a call that would go on `until` then.
+pub fn Soundscape.is_open(self, band: Band, until: Int) -> Bool {
+  if @noise(band) > 0 { return false }
+  beat = @beat else return @voices.size < most_voices
+  @player is none and until <= beat.kept_from()
 }
 
 pub fn Soundscape.drowns_out(self, band: Band) -> Bool { @noise(band) >= drowning_noise }

@@ -10,12 +10,20 @@ test "crowding adds up the noise, the player's habit and a neighbor's perch" {
   expect bands.map(band => heard.noise(band)) == [0, 1, 3, 3, 3, 2, 1, 0, 0]
   expect bands.map(band => heard.crowding(band)) == [0, 1000, 3200, 3000, 3000, 3250, 3500, 1450, 0]
   expect bands.filter(band => heard.drowns_out(band)) == [3, 4, 5]
-  expect bands.filter(band => heard.is_open(band)) == [1, 8, 9]
+  expect bands.filter(band => heard.is_open(band, 1000)) == [1, 8, 9]
 }
 
 test "three voices leave no opening, however far off they are" {
-  expect Soundscape { voices: [1, 3] }.is_open(12)
-  expect not Soundscape { voices: [1, 3, 5] }.is_open(12)
+  expect Soundscape { voices: [1, 3] }.is_open(12, 1000)
+  expect not Soundscape { voices: [1, 3, 5] }.is_open(12, 1000)
+}
+
+test "with a beat, an opening needs a silent band, a silent player and time, and nothing else" {
+  beat = Beat { interval: 6000, expected_at: 50_000, call_length: 2000 }
+  expect Soundscape { beat, voices: [1, 3, 5, 7, 9, 14, 16] }.is_open(12, 49_500)
+  expect not Soundscape { beat }.is_open(12, 49_520)
+  expect not Soundscape { beat, voices: [11] }.is_open(12, 49_500)
+  expect not Soundscape { beat, player: 0 }.is_open(12, 49_500)
 }
 
 test "in a quiet forest every animal stays at home" (species: Species) {

@@ -2,6 +2,7 @@
 // worked out from the calls themselves, and shares no sums or weights with soundscape.stet, so that
 // one slip can't change both.
 import ./animal { Animal }
+import ./beat { Beat }
 import ./call { Call }
 import ./habits { Habits }
 import ./pitch { Band, band_height }
@@ -16,6 +17,7 @@ pub spec data Surroundings {
   animals: [Animal],
   voice: PlayerCall?,
   habits: Habits,
+  beat: Beat?,
 }
 
 // The player is heard where their voice is now, wherever the call began.
@@ -53,8 +55,13 @@ pub spec fn Surroundings.crowding(self, band: Band) -> Int {
   1000 * @noise(band) + @habits.strength(band) + (if is_settled { 200 } else { 0 })
 }
 
-pub spec fn Surroundings.is_open(self, band: Band) -> Bool {
-  @noise(band) == 0 and @animals.count(other => @hears(other)) < 3
+pub spec fn Surroundings.is_open(self, band: Band, until: Int) -> Bool {
+  @noise(band) == 0
+    and (if @beat is some(beat) {
+      @voice is none and until <= beat.expected_at - 500
+    } else {
+      @animals.count(other => @hears(other)) < 3
+    })
 }
 
 // Whether `heard` gives the true answer to everything that an animal can ask it.
@@ -62,7 +69,7 @@ pub spec fn Surroundings.sounds_like(self, heard: Soundscape) -> Bool {
   every band: Band {
     heard.noise(band) == @noise(band)
       and heard.crowding(band) == @crowding(band)
-      and heard.is_open(band) == @is_open(band)
+      and every until: Int { heard.is_open(band, until) == @is_open(band, until) }
   }
 }
 
@@ -89,7 +96,9 @@ spec fn Surroundings.justifies_band(self, band: Band) -> Bool {
 // It calls without an opening only to answer, or when its patience has run out.
 spec fn Surroundings.justifies_start(self, call: Call) -> Bool {
   call.start == @now
-    and (@is_open(call.band) or call.answer is not none or call.waited >= @listener.patience)
+    and (@is_open(call.band, call.end)
+      or call.answer is not none
+      or call.waited >= @listener.patience)
 }
 
 // It breaks off only while its call is being drowned out.
