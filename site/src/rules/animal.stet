@@ -1,6 +1,7 @@
 // One animal's morning: it wakes, listens for an opening, calls, rests and listens again.
 import random { Rng }
 import ./answer { Answer }
+import ./beat { Beat }
 import ./call { Call }
 import ./pitch { Band }
 import ./soundscape { Soundscape }
@@ -11,6 +12,9 @@ const endurance = 240
 const recovery = 900
 
 const pause_before_answering = 400
+
+// Even in a hurry, an animal rests for this long.
+const shortest_rest = 900
 
 pub type Mood = asleep | resting | waiting | calling | answering | drowned_out
 
@@ -109,6 +113,17 @@ pub spec fn Animal.is_free_by(self, time: Int) -> Bool {
   @ready_at <= time and every call in @calls { call.end + recovery <= time }
 }
 
+// Whether it has rested for 0.9 s with no answer to give, and its next call, put off for all of its
+// patience, would overlap the kept time.
+spec fn Animal.must_hurry(self, now: Int, beat: Beat?) -> Bool {
+  kept = beat else return false
+  start = @ready_at + @species.patience
+  (@owed is none and now < @ready_at)
+    and (@calls.size > 0 and every call in @calls { call.end + 900 <= now })
+    and start < kept.expected_at + kept.call_length + 500
+    and start + @species.length > kept.expected_at - 500
+}
+
 // Whether a turn has lost no answer, put none off and left none overdue.
 pub spec fn Animal.is_punctual(self, before: Animal, now: Int) -> Bool {
   (every number: Int { @has_taken_up(number) == before.has_taken_up(number) })
@@ -139,6 +154,7 @@ pub fn Animal.invite(edit self, now: Int, answer: Answer) {
 pub fn Animal.act(edit self, now: Int, heard: Soundscape, edit rng: Rng) {
   spec is_answering = (old @owed) is not none
   spec has_opening = heard.is_open(heard.least_crowded(old @species), now + (old @species).length)
+  spec is_hurrying = old @must_hurry(now, heard.beat)
   spec is_out_of_patience = now - (old @ready_at) >= (old @species).patience
 
   // Each call is in the least crowded band of the animal's range.
@@ -147,9 +163,10 @@ pub fn Animal.act(edit self, now: Int, heard: Soundscape, edit rng: Rng) {
   }
 
   // Unless it's answering, it waits for an opening, but no noise can keep it quiet for longer than
-  // its patience.
+  // its patience. It cuts its rest short only to hurry into an opening.
   claim (@calls.size > old @calls.size)
-    == (old @wants_to_call(now) and (has_opening or is_out_of_patience or is_answering))
+    == ((old @wants_to_call(now) and (has_opening or is_out_of_patience or is_answering))
+      or (is_hurrying and has_opening))
   claim @has_patience_at(now)
   claim every number: Int { @has_taken_up(number) == old @has_taken_up(number) }
 
@@ -180,7 +197,7 @@ pub fn Animal.act(edit self, now: Int, heard: Soundscape, edit rng: Rng) {
         and identical(@calls[i], Call { ..call, end: now }))
   }
 
-  if @wants_to_call(now) {
+  if @wants_to_call(now) or @hurries(now, heard.beat) {
     @listen(now, heard, edit rng)
   } else if @is_awake(now) {
     @break_off_if_drowned(now, heard)
@@ -193,14 +210,24 @@ fn Animal.wants_to_call(self, now: Int) -> Bool {
   now >= @ready_at and now >= (@calls.last()?.end else now)
 }
 
+// A resting animal looks for an early opening if its patience would run out in the player's way.
+// One that owes an answer doesn't, since that would bring the answer forward.
+fn Animal.hurries(self, now: Int, beat: Beat?) -> Bool {
+  last = @calls.last() else return false
+  latest_start = @ready_at + @species.patience
+  @owed is none
+    and last.end + shortest_rest <= now < @ready_at
+    and beat?.overlaps_kept_time(latest_start, latest_start + @species.length) == true
+}
+
 fn Animal.listen(edit self, now: Int, heard: Soundscape, edit rng: Rng) {
-  proved require @wants_to_call(now)
+  proved require @wants_to_call(now) or @hurries(now, heard.beat)
 
   band = heard.least_crowded(@species)
   end = now + @species.length
   if @owed is none and not heard.is_open(band, end) and @patience_left(now) > 0 { return }
 
-  waited = now - @ready_at
+  waited = max(now - @ready_at, 0)
   @calls.push(Call { species: @species, band, start: now, end, waited, answer: @owed.take() })
   @perch = band
   @last_heard_at = now

@@ -11,10 +11,12 @@ pub data Beat { interval: Interval, expected_at: Int, call_length: Int }
 
 pub fn Beat.is_due(self, now: Int) -> Bool { (now - @expected_at).abs() <= leeway }
 
-// The animals keep the time from here to `kept_until` free for the player.
+// The kept time, which the animals leave free for the player, begins here.
 pub fn Beat.kept_from(self) -> Int { @expected_at - leeway }
 
-pub fn Beat.kept_until(self) -> Int { @expected_at + @call_length + leeway }
+pub fn Beat.overlaps_kept_time(self, start: Int, end: Int) -> Bool {
+  @kept_from() < end and start < @expected_at + @call_length + leeway
+}
 
 // How the player lost their beat. They're `overdue` until they call again, and that call is `late`
 // if it begins before another whole interval has gone by.

@@ -260,3 +260,35 @@ test "patience runs out even in the kept time, and the player keeps their beat" 
   expect entrances(chorus, :wren) == [(start, 1000)]
   expect chorus.rhythm.beat?.expected_at == 56_000
 }
+
+test "the wren hurries 0.9 s after its last call, which counts as no wait" {
+  var chorus = expected_at_50([resting(:wren, 46_500, 49_500)])
+  chorus.advance_to(49_500)
+  expect entrances(chorus, :wren) == [(47_400, 0)]
+}
+
+// The wren has 1 s of patience, and calls for 1.6 s.
+test "an animal hurries only if its call, put off for all of its patience, would be in the way" {
+  (ready_at, start) = each((46_900, 46_900), (46_920, 46_020), (51_480, 46_020), (51_500, 52_020))
+  var chorus = expected_at_50([resting(:wren, 44_000, ready_at)])
+  call(edit chorus, 50_000, 2000)
+  chorus.advance_to(53_000)
+  expect entrances(chorus, :wren)[0].0 == start
+}
+
+test "a sleeper doesn't hurry" {
+  var chorus = after_calls([4000, 9000, 14_000], length: 2000)
+  chorus.advance_to(18_980)
+  expect chorus.rhythm.beat?.expected_at == 19_000
+  expect chorus.animal(:wren).mood(chorus.now) == :asleep
+}
+
+// Put off for the bat's 2 s of patience, either of these answers would be in the way.
+test "an answer is neither hurried by the beat nor put off by it" {
+  (imitated_at, start) = each((48_200, 48_600), (49_400, 49_800))
+  var bat = resting(:bat, 44_000, sunrise), chorus = expected_at_50([])
+  bat.invite(imitated_at, Answer(2, chorus.player_calls[2]))
+  chorus.animals[Int(Species.bat)] = bat
+  chorus.advance_to(50_000)
+  expect entrances(chorus, :bat) == [(start, 0)]
+}

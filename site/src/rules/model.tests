@@ -1,7 +1,7 @@
 // A plain model of the whole morning, which the chorus has to match at every step. It has its own
 // copy of each rule and number. It shares only the table of species, shape_of and the dice.
 import random { Rng }
-import ./animal { Mood }
+import ./animal { Animal, Mood }
 import ./chorus { Chorus }
 import ./pitch { Pitch, nearest_pitch }
 import ./shape { shape_of }
@@ -82,6 +82,15 @@ fn Model.has_opening(self, species: Species) -> Bool {
   has_room and @noise(species, @best_band(species)) == 0
 }
 
+fn Model.hurries(self, singer: Singer) -> Bool {
+  expected = @expected_at() else return false
+  last = @songs.last_where(song => song.by == singer.species) else return false
+  put_off = singer.ready_at + singer.species.patience
+  overlap = min(put_off + singer.species.length, expected + @last_length + 500)
+    - max(put_off, expected - 500)
+  overlap > 0 and singer.owes is none and @now - last.end >= 900
+}
+
 fn Model.take_turn(edit self, species: Species) {
   var singer = @singers[Int(species)]
   if @song_of(species) is some(at) {
@@ -100,8 +109,9 @@ fn Model.take_turn(edit self, species: Species) {
         idle_mood: :drowned_out,
       }
     }
-  } else if @now >= singer.ready_at {
-    (band, waited, end) = (@best_band(species), @now - singer.ready_at, @now + species.length)
+  } else if @now >= singer.ready_at or @hurries(singer) {
+    (band, end) = (@best_band(species), @now + species.length)
+    waited = if @now < singer.ready_at { 0 } else { @now - singer.ready_at }
     if @has_opening(species) or waited >= species.patience or singer.owes is not none {
       @songs.push(Song { by: species, band, start: @now, end, waited, answers: singer.owes })
       rest = species.rest * @rng.between(75, 125) / 100
@@ -285,6 +295,18 @@ test "the chorus matches the model through a whole busy morning" {
   expect songs.any(song => song.waited >= song.by.patience)
 }
 
+// Only a hurry brings a plain call this soon after a whole one.
+fn has_hurried(animal: Animal) -> Bool {
+  for i in 1..animal.calls.size {
+    (last, next) = (animal.calls[i - 1], animal.calls[i])
+    if next.start - last.end < 1500 and next.answer is none and not last.was_broken_off() {
+      return true
+    }
+  }
+
+  false
+}
+
 test "the chorus matches the model through a whole morning of keeping and losing the beat" {
   seed = each(0..4)
   var pair = Pair(seed), rng = random.new(200 + seed), beats = 0
@@ -297,6 +319,7 @@ test "the chorus matches the model through a whole morning of keeping and losing
 
   // The morning has to have tried the rules of the beat.
   expect beats >= 2
+  expect pair.chorus.animals.any(has_hurried)
 }
 
 test "the morning is the same at any frame rate" (seed: u8, frames: List<u8>) {
