@@ -7,6 +7,7 @@ import ./habits { Habits }
 import ./likeness { distance, most_alike, resembles }
 import ./pitch { Band, Pitch, band_of }
 import ./player_call { PlayerCall }
+import ./solo { Solos }
 import ./soundscape { Soundscape }
 import ./species { Species }
 import ./surroundings { Surroundings }
@@ -25,6 +26,7 @@ pub type Chorus {
   pub readonly answerers: Map<Int, Species> = Map(),
   pub readonly habits: Habits = Habits(),
   pub readonly rhythm: Rhythm = Rhythm(),
+  pub readonly solos: Solos = Solos(),
   rng: Rng,
 }
   // There's one animal of each species.
@@ -67,6 +69,9 @@ pub fn Chorus.start_call(edit self, pitch: Pitch) {
   if @voice is not none or @is_over() { return }
   @voice = PlayerCall(@now, pitch)
   @rhythm.start_call(@now)
+
+  // Only a call that's on the beat leaves the player with one.
+  if @rhythm.beat is not none { @solos.begin(@now) }
 }
 
 pub fn Chorus.bend_call(edit self, pitch: Pitch) {
@@ -105,6 +110,7 @@ pub fn Chorus.end_call(edit self) {
   number = @player_calls.size
   @player_calls.push(call)
   @rhythm.end_call(@now, @player_calls)
+  @solos.finish()
   species = @answerer_of(call) else return
   @answerers[number] = species
   @animals[Int(species)].invite(@now, Answer(number, call))
@@ -180,10 +186,16 @@ fn Chorus.step(edit self) {
   claim @player_calls.size >= old @player_calls.size
   claim if @player_calls.size == old @player_calls.size { @keeps_promises_of(old self) }
 
+  @solos.step(@caller())
   @now += step_length
   @rhythm.lapse_if_late(@now)
   @step_player()
   if not @is_over() { @step_animals() }
+}
+
+// Of the animals that are calling, this is the one with the lowest voice.
+fn Chorus.caller(self) -> Species? {
+  @animals.first_where(animal => animal.call_at(@now) is not none)?.species
 }
 
 fn Chorus.step_player(edit self) {

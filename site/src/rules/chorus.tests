@@ -1,5 +1,5 @@
 import ./animal { resting }
-import ./performing { after_calls, call, hoot }
+import ./performing { after_calls, call }
 import ./pitch { middle_of, nearest_pitch }
 
 fn pass(edit chorus: Chorus, time: Int) { chorus.advance_to(chorus.now + time) }

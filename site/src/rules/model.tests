@@ -20,7 +20,8 @@ data Singer {
 }
 
 // `voice` is empty while the player is silent. `starts` has the time at which each of their calls
-// began, and `beat` is the interval of their beat.
+// began, and `beat` is the interval of their beat. `on_beat_calls` has the start and the end of
+// each one that's over.
 data Model {
   now: Int = 0,
   singers: List<Singer>,
@@ -30,6 +31,8 @@ data Model {
   starts: List<Int> = [],
   last_length: Int = 0,
   beat: Int? = none,
+  on_beat_calls: List<(Int, Int)> = [],
+  is_on_beat: Bool = false,
   habits: [Int; 17] = [0; 17],
   rng: Rng,
 }
@@ -133,6 +136,7 @@ fn Model.start_call(edit self) {
     @beat = none
   }
 
+  @is_on_beat = @beat is not none
   @starts.push(@now)
 }
 
@@ -147,6 +151,7 @@ fn Model.end_call(edit self) {
   tune = replace(edit @voice, [])
   if tune.is_empty() { return }
   @calls_made += 1
+  if @is_on_beat { @on_beat_calls.push((@last_start(), @now)) }
   @learn_beat()
   (average, length) = (tune.sum(pitch => Int(pitch)) / tune.size, 20 * tune.size)
   alike = Species.all.filter(
@@ -190,6 +195,21 @@ fn Model.step(edit self, pitch: Pitch?) {
   if @expected_at() is some(expected) and @now - expected > 500 { @beat = none }
   if @now == 240_000 { return }
   for species in Species.all { @take_turn(species) }
+}
+
+// The solos are found afterward, from the record of the songs.
+fn Model.solos(self) -> List<(Int, Int)> {
+  var calls = copy @on_beat_calls
+  if @is_on_beat and not @voice.is_empty() { calls.push((@last_start(), @now)) }
+  calls.map(((start, end)) => {
+    heard = @songs.filter(song => song.start < end and song.end > start)
+    (start, heard.map(song => max(song.start, start)).min() else end)
+  })
+}
+
+fn Model.score(self) -> Int {
+  total = @solos().map(((start, end)) => end - start).filter(length => length >= 1000).sum()
+  total - total % 100
 }
 
 fn songs_in(chorus: Chorus, species: Species) -> List<Song> {
@@ -262,6 +282,9 @@ fn Pair.play(edit self, move: Move) {
       }
     }
   }
+
+  expect @chorus.solos.all.map(solo => (solo.start, solo.end)) == @model.solos()
+  expect @chorus.solos.score() == @model.score()
 }
 
 type Moves = List<Move> where it.size <= 12
@@ -318,7 +341,8 @@ test "the chorus matches the model through a whole morning of keeping and losing
   }
 
   // The morning has to have tried the rules of the beat.
-  expect beats >= 2
+  expect beats >= 2 and pair.model.score() > 0
+  expect pair.chorus.solos.all.any(solo => solo.broken_by is not none)
   expect pair.chorus.animals.any(has_hurried)
 }
 

@@ -1,0 +1,45 @@
+// The times that the player has had the forest to themselves, and the score that those make.
+import ./species { Species }
+import ./timing { step_length }
+
+const shortest_that_counts = 1000
+
+// A score is in milliseconds, rounded down to a tenth of a second.
+const tenth = 100
+
+pub fn round_down(milliseconds: Int) -> Int { milliseconds / tenth * tenth }
+
+// Every on-beat call has a solo, which is empty if an animal was already calling.
+pub data Solo { start: Int, end: Int, broken_by: Species? = none }
+
+pub fn Solo.length(self) -> Int { @end - @start }
+
+pub fn Solo.counts(self) -> Bool { @length() >= shortest_that_counts }
+
+// The last of `all` may still be going on.
+pub type Solos { pub readonly all: List<Solo> = [], pub readonly is_going_on: Bool = false }
+
+pub fn Solos.new() -> Solos { Solos {} }
+
+pub fn Solos.begin(edit self, now: Int) {
+  @all.push(Solo { start: now, end: now })
+  @is_going_on = true
+}
+
+pub fn Solos.finish(edit self) { @is_going_on = false }
+
+// Lets one step go by, in which an animal may be calling.
+pub fn Solos.step(edit self, caller: Species?) {
+  if not @is_going_on { return }
+  edit solo = @all[@all.size - 1]
+  if caller is none {
+    solo.end += step_length
+  } else {
+    solo.broken_by = caller
+    @is_going_on = false
+  }
+}
+
+pub fn Solos.score(self) -> Int {
+  round_down(@all.sum(solo => if solo.counts() { solo.length() } else { 0 }))
+}
