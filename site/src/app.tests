@@ -12,7 +12,8 @@ test "the welcome shows all eight animals calling, and joining starts from daybr
   tab.click("Join the chorus")
   expect tab.is_visible("Pause") and tab.is_focused(stage) and not is_calling(tab)
   expect tab.count(css(".ribbon")) == 0
-  expect tab.texts(css("header p")) == ["0 of 8 answered", "Sunrise in 4:00"]
+  expect tab.texts(css("header p"))
+    == ["Score 0.0 s", "No beat", "0 of 8 answered", "Sunrise in 4:00"]
 }
 
 test "an interruption ends the call and stops the clock, until play resumes" {

@@ -31,3 +31,13 @@ pub fn draw(tab: BrowserTab, pitches: [Int], length: Duration) {
 }
 
 pub fn is_calling(tab: BrowserTab) -> Bool { tab.count(css(".aim.calling")) == 1 }
+
+// Holds Space for `length`, that many times, and waits out the last interval too.
+pub fn call_every(tab: BrowserTab, interval: Duration, times: Int, length: Duration = 2s) {
+  for _ in 0..times {
+    tab.key_down("space")
+    wait(length)
+    tab.key_up("space")
+    wait(interval - length)
+  }
+}

@@ -7,7 +7,7 @@ import ../rules/player_call { PlayerCall }
 import ../rules/habits
 import ./paths
 
-const span = 20_000
+pub const span = 20_000
 const redraw_every = 2000
 
 live left_edge = morning.chorus.now - span

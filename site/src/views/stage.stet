@@ -3,6 +3,7 @@ import ../controls
 import ../rules/pitch { bottom_of, top_of }
 import ../rules/register { Register, register_of }
 import ../words
+import ./cue { Cue }
 import ./guide { Lesson }
 import ./paths { percent_up }
 import ./picture { Picture }
@@ -28,6 +29,7 @@ pub view Stage() {
       <Picture/>
       <Registers/>
       <Lesson/>
+      <Cue/>
       <Aim/>
     </div>
     <Vines/>

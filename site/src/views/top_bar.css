@@ -4,11 +4,16 @@ p { margin: 0; white-space: nowrap; color: var(--dim) }
 b { font-weight: 600; font-variant-numeric: tabular-nums; color: var(--gold) }
 div { display: flex }
 
-@media (width < 700px) {
-  header { gap: 0.8rem; padding: 0.3rem 0.2rem 0.3rem 0.7rem; font-size: 0.78rem }
+@media (width < 940px) {
   h1 { display: none }
-  p { white-space: normal; line-height: 1.15 }
   div { margin-left: auto }
+}
+
+@media (width < 700px) {
+  header { gap: 0.6rem; padding: 0.3rem 0.2rem 0.3rem 0.7rem; font-size: 0.72rem }
+  p { line-height: 1.15 }
+  b { display: block }
+  #score, #beat { min-width: 3.4em }
 }
 
 @media (height < 560px) {

@@ -20,6 +20,14 @@ pub view TopBar() {
 
   <header>
     <h1>"A Gap in the Dawn"</h1>
+    <p id="score">"Score "<b>{words.seconds(morning.chorus.solos.score())}</b></p>
+    <p id="beat">
+      if morning.chorus.rhythm.beat is some(beat) {
+        "Beat "<b>{words.seconds(beat.interval)}</b>
+      } else {
+        "No beat"
+      }
+    </p>
     <p id="answered">
       <b>"{@answered} of {Species.all.size}"</b>" answered"
     </p>
