@@ -3,6 +3,7 @@ import ../rules/chorus { Chorus }
 import ../rules/pitch { pitch_count }
 import ../words
 import ./paths
+import ./solo_marks { SoloMarks }
 
 pub view Chart(chorus: Chorus) {
   <figure>
@@ -12,6 +13,7 @@ pub view Chart(chorus: Chorus) {
       role="img"
       aria-label="The pitch of every call since daybreak"
     >
+      <SoloMarks solos={chorus.solos.all}/>
       for animal in chorus.animals key animal.species {
         <g class="voice-{animal.species.name}">
           <path class="course" d={paths.course(animal.calls)}/>
@@ -26,7 +28,7 @@ pub view Chart(chorus: Chorus) {
     </svg>
     <figcaption>
       <span>"0:00"</span>
-      <span>"Your calls are white, and answers are ringed in gold."</span>
+      <span>"Your calls are white, your solos are shafts of light, and answers are ringed in gold."</span>
       <span>{words.clock(chorus.now)}</span>
     </figcaption>
   </figure>

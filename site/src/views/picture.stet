@@ -6,6 +6,7 @@ import ../rules/pitch { band_count, pitch_count }
 import ../rules/player_call { PlayerCall }
 import ../rules/habits
 import ./paths
+import ./solo_marks { SoloMarks }
 
 pub const span = 20_000
 const redraw_every = 2000
@@ -36,6 +37,7 @@ view Scroll() {
 
   <div class="scroll" style.translate="{@slide.round_to(3)}%">
     <svg viewBox="{@right_edge - span} 0 {span} {pitch_count}" preserveAspectRatio="none">
+      <SoloMarks solos={morning.chorus.solos.all.filter(solo => solo.end >= @left_edge)}/>
       for animal in morning.chorus.animals key animal.species { <Part animal={animal}/> }
       <PlayerPart/>
     </svg>
