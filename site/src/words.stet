@@ -1,11 +1,13 @@
 // How the page puts numbers and events into words.
 import ./rules/animal { Mood }
+import ./rules/beat { Miss }
 import ./rules/chorus { Chorus }
 import ./rules/likeness { Difference, differences, most_alike }
 import ./rules/pitch { Pitch, hertz }
 import ./rules/player_call { PlayerCall }
 import ./rules/register { Register, register_of }
 import ./rules/shape { Shape }
+import ./rules/solo { Solo, round_down }
 import ./rules/species { Species }
 
 pub const everyone_answered = "Every animal answered you. You're one of the chorus now!"
@@ -69,6 +71,42 @@ fn remedy(difference: Difference, species: Species) -> Text {
     :other_shape => how_to_draw(species.shape)
     :too_short => "take longer"
     :too_long => "be quicker"
+  }
+}
+
+// Says how the player's latest call met the beat, and whether they've lost it since.
+pub fn timing(chorus: Chorus) -> Text? {
+  latest_start = chorus.voice?.start else try chorus.player_calls.last()?.start
+  has_beat = chorus.rhythm.beat is not none
+  loss = chorus.rhythm.miss.map(miss => describe_miss(miss, has_beat))
+  if chorus.solos.all.last() is some(solo) and solo.start == latest_start {
+    news = if chorus.solos.is_going_on { "You're on the beat…" } else { describe_solo(solo) }
+    return if loss is some(reason) { "{news} {reason}" } else { news }
+  }
+
+  if loss is none and has_beat {
+    "You have a beat! Call again as the gold bar arrives."
+  } else {
+    loss
+  }
+}
+
+table describe_miss(miss: Miss, has_new_beat: Bool) -> Text {
+  :early      | false => "You were early, and lost the beat."
+  :early      | true  => "You were early, but that set a new beat."
+  :late       | false => "You were late, and lost the beat."
+  :late       | true  => "You were late, but that set a new beat."
+  :overdue(_) | _     => "Now you're late, and the beat is lost."
+}
+
+// The length is rounded down, so that a solo that doesn't count is never said to be a second long.
+fn describe_solo(solo: Solo) -> Text {
+  length = seconds(round_down(solo.length()))
+  verdict = if solo.counts() { "" } else { ", too short to count" }
+  match solo.broken_by {
+    none => "Your solo lasted {length}{verdict}."
+    some(species) if solo.length() == 0 => "No solo: the {species.title} was already calling."
+    some(species) => "The {species.title} broke in after a solo of {length}{verdict}."
   }
 }
 

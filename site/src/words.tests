@@ -1,3 +1,7 @@
+import ./rules/animal { resting }
+import ./rules/chorus { Chorus, expected_at_50 }
+import ./rules/performing { after_calls, call, hoot }
+
 fn after_level_call(pitch: Pitch, length: Int) -> Chorus {
   var chorus = Chorus(1)
   chorus.advance_to(2600)
@@ -51,4 +55,42 @@ test "the player's favorite register is the one they spent longest in" {
 
   expect summary(chorus)
     == "You made 3 calls, and liked best to roar. 1 of the 8 animals answered you."
+}
+
+test "the caption says when a beat is set, and that a call was early or late" {
+  expect timing(Chorus(1)) is none and timing(after_calls([2000, 8000])) is none
+  expect timing(after_calls([2000, 8000, 14_000]))
+    == "You have a beat! Call again as the gold bar arrives."
+  expect timing(after_calls([2000, 8000, 14_000, 19_400])) == "You were early, and lost the beat."
+  expect timing(after_calls([2000, 8000, 14_000, 20_600])) == "You were late, and lost the beat."
+  expect timing(after_calls([2000, 8000, 14_000, 19_500, 24_900]))
+    == "You were early, but that set a new beat."
+  expect timing(after_calls([2000, 8000, 14_000, 20_500, 27_100]))
+    == "You were late, but that set a new beat."
+}
+
+test "the caption says how long a solo was, and who broke in" {
+  (ready_at, expected) = each(
+    (60_000, "Your solo lasted 2.0 s."),
+    (50_200, "The Tinsel Wren broke in after a solo of 1.2 s."),
+    (49_800, "The Tinsel Wren broke in after a solo of 0.8 s, too short to count."),
+    (49_980, "The Tinsel Wren broke in after a solo of 0.9 s, too short to count."),
+    (48_800, "No solo: the Tinsel Wren was already calling."),
+  )
+  var chorus = expected_at_50([resting(:wren, 47_200, ready_at)])
+  call(edit chorus, 50_000, 2000)
+  expect timing(chorus) == expected
+}
+
+test "a solo is reported once it's over, and until the next call begins" {
+  var chorus = expected_at_50([])
+  chorus.advance_to(50_000)
+  chorus.start_call(hoot)
+  chorus.advance_to(51_500)
+  expect timing(chorus) == "You're on the beat…"
+  chorus.end_call()
+  chorus.advance_to(57_000)
+  expect timing(chorus) == "Your solo lasted 1.5 s. Now you're late, and the beat is lost."
+  chorus.start_call(hoot)
+  expect timing(chorus) == "You were late, and lost the beat."
 }

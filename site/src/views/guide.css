@@ -1,3 +1,4 @@
+/* There's room for the longest caption, so that the stage never changes height under a call. */
 .caption {
   display: grid;
   place-content: center;
@@ -7,6 +8,8 @@
   text-align: center;
   font: 1.1rem/1.2 var(--font-heading);
 }
+
+.timing { color: var(--gold) }
 
 .cards { display: grid; grid-template-columns: repeat(8, minmax(0, 1fr)); gap: 0.5rem; padding: 0 1rem 1rem }
 
@@ -98,8 +101,11 @@ path { fill: none; stroke: var(--voice); stroke-linecap: round; stroke-linejoin:
   .lesson small { display: none }
 }
 
+@media (width < 700px) {
+  .caption { min-height: 4.4rem }
+}
+
 @media (width < 600px) {
-  .caption { min-height: 3.6rem }
   .lesson { background: linear-gradient(to right, rgb(6 13 20 / 0.9) 50%, rgb(6 13 20 / 0.2) 75%) }
   .lesson p { inset: 0 40% 0 0.4rem }
   .lesson svg { left: 61%; width: 37% }

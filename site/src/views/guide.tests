@@ -1,5 +1,5 @@
 import test_tabs { becomes_true, css, wait }
-import ../playing { begin, draw, height_of, stage }
+import ../playing { begin, call_every, draw, height_of, stage }
 
 with test_tabs
 
@@ -40,6 +40,28 @@ test "following the caption's advice gets an answer, and a seal on that animal's
   expect tab.texts(caption) == ["Your falling hoot lasted 1.2 s. The Moss Owl answered you!"]
   expect tab.count(css(".seal")) == 1 and tab.is_visible("Moss Owl, has answered you")
   expect tab.count(css(".answer-link")) == 1 and tab.count(css(".voice-owl .answer")) == 1
+}
+
+// The wren wakes at 19 s, and has a second's patience.
+test "the caption also tells of a solo, and its longest words leave the stage its height" {
+  set_time_limit(120s)
+  tab = begin()
+  tab.set_frame_rate(5)
+  tab.click("Ember Howler")
+  wait(1200ms)
+  call_every(tab, 6s, 3)
+  call_every(tab, 7s, 1, length: 1s)
+  expect tab.texts(css(".caption span")) == [
+    "Your level hoot lasted 1.0 s. For the Ember Howler: call lower, go up then down, take longer.",
+    "The Tinsel Wren broke in after a solo of 0.8 s, too short to count. Now you're late, and the beat is lost.",
+  ]
+
+  fresh = begin()
+  for (width, height) in [(360, 640), (620, 800), (740, 360), (830, 800), (1280, 800)] {
+    tab.resize(width, height)
+    fresh.resize(width, height)
+    expect tab.bounding_box(stage) == fresh.bounding_box(stage)
+  }
 }
 
 test "the cards say what each animal is doing" {
