@@ -1,4 +1,5 @@
 // The morning that's being played, and the clock that moves it on.
+import ./high_score
 import ./rules/chorus { Chorus }
 import ./rules/pitch { Pitch }
 import ./rules/timing { sunrise }
@@ -81,7 +82,9 @@ fn advance(milliseconds: F64) {
   @time += milliseconds
   @chorus.advance_to(@time.round().to_int_clamped())
   if not @chorus.is_over() { return }
-  if @phase == :welcome { show_welcome() } else { @phase = :finished }
+  if @phase == :welcome { return show_welcome() }
+  high_score.record(@chorus.solos.score())
+  @phase = :finished
 }
 
 task pause_when_hidden {

@@ -118,6 +118,8 @@ pub fn clock(milliseconds: Int) -> Text {
 
 expect [0, 20, 61_000, 240_000].map(clock) == ["0:00", "0:01", "1:01", "4:00"]
 
+pub fn best(score: Int) -> Text { "Your best is {seconds(score)}." }
+
 pub fn summary(chorus: Chorus) -> Text {
   calls = chorus.player_calls
   if calls.is_empty() {

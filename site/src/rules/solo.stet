@@ -2,7 +2,7 @@
 import ./species { Species }
 import ./timing { step_length }
 
-const shortest_that_counts = 1000
+pub const shortest_that_counts = 1000
 
 // A score is in milliseconds, rounded down to a tenth of a second.
 const tenth = 100

@@ -1,5 +1,6 @@
 .report { width: min(60rem, 100vw - 1rem); max-width: none; max-height: calc(100dvh - 1.5rem) }
-.summary { font: 1.1rem/1.35 var(--font-heading); color: var(--cream) }
+.summary, .score { font: 1.1rem/1.35 var(--font-heading); color: var(--cream) }
+.score b { color: var(--gold) }
 .findings { display: grid; grid-template-columns: minmax(0, 1fr); gap: 0.75rem 1.5rem }
 .who { display: grid; grid-template-columns: 1.5rem auto; align-items: center; gap: 0.5rem; white-space: nowrap }
 .tallies :global(td) { padding-block: 0.3rem }

@@ -1,6 +1,7 @@
 // The dialogs for a pause and for the end of the morning, which show how the chorus has fared.
 import extra/data_table { column }
 import widgets/dialog
+import ../high_score
 import ../morning
 import ../rules/tally { Tally }
 import ../words
@@ -40,6 +41,14 @@ pub view Sunrise() {
 
 view Report() {
   <p class="summary">{words.summary(morning.chorus)}</p>
+  <p class="score">
+    "Your solos scored "<b>{words.seconds(morning.chorus.solos.score())}</b>"."
+    if morning.phase == :finished and high_score.best.is_new {
+      <b>" That's a new best!"</b>
+    } else if high_score.best.score is some(score) {
+      " {words.best(score)}"
+    }
+  </p>
   <div class="findings">
     <Chart chorus={morning.chorus}/>
     <Tallies/>

@@ -12,6 +12,7 @@
 h1 { max-width: 5.6em; margin: 0; font-size: clamp(2.4rem, min(7vw, 12vh), 5.5rem); line-height: 0.98 }
 em { font-size: 0.62em; color: var(--gold) }
 p { max-width: 26rem; margin: 0; font: clamp(1rem, 2.4vh, 1.2rem)/1.45 var(--font-heading) }
+.best { color: var(--gold) }
 .row { margin-top: 0.6rem }
 small { display: flex; align-items: center; gap: 0.5em; color: var(--dim) }
 

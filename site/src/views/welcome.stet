@@ -1,7 +1,9 @@
 // The first screen, which lies over a forest that's already calling.
 import icons { Icon }
+import ../high_score
 import ../morning
 import ../sound/speaker
+import ../words
 
 fn join(is_muted: Bool = false) {
   speaker.set_muted(is_muted)
@@ -15,6 +17,7 @@ pub view Welcome() {
       "Eight animals share the morning air, each at a pitch of its own. Roar or whistle among them, and they'll shift their calls to be heard around you."
     </p>
     <p>"Call like one of them, and it answers. Can you hear back from all eight before sunrise?"</p>
+    if high_score.best.score is some(score) { <p class="best">{words.best(score)}</p> }
     <div class="row">
       <button class="join" autofocus on.click={join()}>"Join the chorus"</button>
       <button class="ghost" on.click={join(is_muted: true)}>"Join muted"</button>
