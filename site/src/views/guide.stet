@@ -41,8 +41,15 @@ pub view Cards() {
 view Card(animal: Animal) {
   live species = animal.species
   live mood = animal.mood(morning.chorus.now)
-  live has_answered = animal.answer_count() > 0
+  live answers = animal.answer_count()
+  live has_answered = @answers > 0
   live patience = 100 * animal.patience_left(morning.chorus.now) / @species.patience
+
+  task close_lesson_as_answer_begins {
+    restart on @answers
+
+    if @has_answered and @studied == @species { @studied = none }
+  }
 
   <button
     class="plain animal voice-{@species.name}"

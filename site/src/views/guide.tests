@@ -64,6 +64,35 @@ test "the caption also tells of a solo, and its longest words leave the stage it
   }
 }
 
+test "a lesson closes as its own animal begins an answer, and not for another's or an old one" {
+  set_time_limit(120s)
+  tab = begin()
+  tab.resize(390, 800)
+  (lesson, owl_answering) = (css(".lesson"), css(".climber.voice-owl .is-answering.remark"))
+  tab.click("Moss Owl")
+  wait(2600ms)
+  draw(tab, [1700], 900ms)
+  expect becomes_true(2s, () => tab.has_text(caption, "The Barrel Toad answered you!"))
+  for _ in 0..2 {
+    draw(tab, [3400, 3000, 2600, 2200], 1200ms)
+    expect tab.has_text(caption, "The Moss Owl heard that…") and tab.count(lesson) == 1
+    expect becomes_true(3s, () => tab.has_text(caption, "The Moss Owl answered you!"))
+    expect tab.count(owl_answering) == 1 and tab.count(lesson) == 0
+    tab.click("Moss Owl, has answered you")
+    wait(2s)
+  }
+
+  tab.click("Pause")
+  tab.click("Start over")
+  expect tab.count(lesson) == 1
+}
+
+test "the calls are drawn over the lesson" {
+  tab = begin()
+  tab.click("Moss Owl")
+  expect tab.count(css(".lesson ~ .picture")) == 1
+}
+
 test "the cards say what each animal is doing" {
   tab = begin()
   wait(2200ms)

@@ -26,9 +26,10 @@ pub view Stage() {
     on.blur={controls.let_go()}
   >
     <div class="past">
+      // The lesson comes first, so that the calls are drawn over it.
+      <Lesson/>
       <Picture/>
       <Registers/>
-      <Lesson/>
       <Cue/>
       <Aim/>
     </div>
