@@ -94,6 +94,35 @@ test "every shortcut acts when its key goes down, and not again while it's held"
   }
 }
 
+test "P resumes a pause wherever the focus is in it, and holding P doesn't pause again" {
+  tab = begin()
+  tab.press("p")
+  match each("heading", "column", "text") {
+    "column" => tab.click("Moves")
+    "text" => tab.click(css(".summary"))
+    else => {}
+  }
+
+  tab.key_down("p")
+  for _ in 0..2 {
+    expect tab.count(css("dialog")) == 0 and tab.is_focused(stage)
+    tab.key_repeat("p")
+  }
+
+  tab.key_up("p")
+  wait(2500ms)
+  expect tab.texts(countdown) == ["Sunrise in 3:58"]
+}
+
+test "P doesn't close the help, and no other shortcut ends a pause" {
+  (first, second) = each(("?", "p"), ("p", "m"), ("p", "?"))
+  tab = begin()
+  tab.press(first)
+  before = tab.screen()
+  tab.press(second)
+  expect tab.count(css("dialog")) == 1 and tab.screen() == before
+}
+
 test "starting over forgets the player's calls" {
   tab = begin()
   tab.press("space")

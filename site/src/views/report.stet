@@ -1,6 +1,7 @@
 // The dialogs for a pause and for the end of the morning, which show how the chorus has fared.
 import extra/data_table { column }
 import widgets/dialog
+import ../commands
 import ../high_score
 import ../morning
 import ../rules/tally { Tally }
@@ -9,7 +10,7 @@ import ./chart { Chart }
 import ./figures { Figure }
 
 pub view Paused() {
-  <dialog.Dialog class="report" aria-label="Paused" on.close={morning.resume()}>
+  <dialog.Dialog class="report" aria-label="Paused" on.close={morning.resume()} on.keydown={commands.press_while_paused(event)}>
     <h2 tabindex="-1" autofocus>"The morning so far"</h2>
     <Report/>
     <footer>
