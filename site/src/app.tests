@@ -145,6 +145,25 @@ test "the forest, its cards and the tallies fit a phone, upright or on its side"
   expect tab.bounding_box(css("table")).width < tab.bounding_box(css("dialog")).width
 }
 
+test "the welcome and the help teach the beat, solos, the score, the best and leaving room" {
+  tab = open_tab("/")
+  topics = ["beat", "solo", "score", "best", "room between your calls"]
+  expect topics.all(topic => tab.has_text(css(".welcome"), topic))
+  tab.click("Join muted")
+  tab.press("?")
+  expect topics.all(topic => tab.has_text(css(".help"), topic))
+}
+
+test "the whole welcome fits a phone, with a best to show" {
+  (width, height) = each((360, 640), (640, 360))
+  tab = open_tab("/")
+  tab.store(:local, "a-gap-in-the-dawn/best", "30000")
+  tab.resize(width, height)
+  expect tab.is_visible("Your best is 30.0 s.")
+  expect tab.bounding_boxes(css(".welcome > *"))
+    .all(box => box.y >= 0.0 and box.y + box.height <= F64(height))
+}
+
 test "pressing things at random breaks nothing" {
   set_time_limit(180s)
   tab = begin()

@@ -6,6 +6,8 @@ li { display: flex; align-items: center; gap: 1rem; margin: 0 }
 svg { flex: none; width: 48px; fill: none; stroke: #63dd94; stroke-linecap: round }
 
 .voice { stroke: var(--cream); stroke-width: 4 }
+.cue { stroke: var(--gold); stroke-width: 3; background: linear-gradient(rgb(255 217 138 / 0.2) 0 0) center / 50% 100% no-repeat }
+.solo { stroke: var(--cream); stroke-width: 4; background: rgb(255 217 138 / 0.2) }
 .haze { stroke: rgb(255 226 168 / 0.3); stroke-width: 18; stroke-linecap: butt }
 .wait { stroke-width: 3; stroke-dasharray: 0 9 }
 .answer { stroke: var(--gold); stroke-width: 2 }

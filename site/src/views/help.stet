@@ -13,10 +13,26 @@ pub view Help() {
     <p>
       "An animal answers a call that's in its range, has its shape and lasts about as long as its own. Choose its card to see how that goes."
     </p>
+    <h3>"Winning a gap"</h3>
+    <p>
+      "Begin three calls evenly, from 3 to 12 seconds apart, and you have a beat. Begin each call after that within half a second of the beat. If you're early or late, you lose it."
+    </p>
+    <p>
+      "While you have a beat, the animals keep quiet for your next call. But they need room between your calls for their own, or they run out of patience and break in. An answer won't wait for you either. Try calling for two seconds in every six."
+    </p>
+    <p>
+      "A solo lasts from the start of an on-beat call until it ends or an animal calls. Those of a second or more add up to your score. This browser keeps your best, from any morning that you play to sunrise."
+    </p>
     <h3>"Reading the picture"</h3>
     <ul>
       <Key mark="voice" path="M2 14 Q22 -4 46 10">
         "Your own call. It enters on the right and drifts into the past."
+      </Key>
+      <Key mark="cue" path="M24 0 V18">
+        "Your next beat, with the seconds left above. Call as this bar crosses the gold line."
+      </Key>
+      <Key mark="solo" path="M8 9 H40">
+        "A solo. It's fainter if it was too short to count."
       </Key>
       <Key mark="haze" path="M0 9 H48">
         "Your habit of calling here. Animals avoid it until it fades."

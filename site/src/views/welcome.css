@@ -30,6 +30,11 @@ small { display: flex; align-items: center; gap: 0.5em; color: var(--dim) }
 .join:hover { background: var(--cream) }
 
 @media (width < 700px) {
-  .welcome { align-content: end; padding-bottom: 2rem; background: linear-gradient(to top, rgb(6 13 20 / 0.96) 22rem, transparent 31rem) }
+  .welcome { align-content: end; padding-bottom: 2rem; background: linear-gradient(to top, rgb(6 13 20 / 0.96) 27rem, transparent 34rem) }
   h1 { max-width: none }
+}
+
+@media (height < 560px) {
+  .welcome { padding-block: 0.5rem; background: rgb(6 13 20 / 0.88) }
+  h1, p { max-width: 42rem }
 }

@@ -14,9 +14,11 @@ pub view Welcome() {
   <div class="welcome">
     <h1>"A Gap "<em>"in the"</em>" Dawn"</h1>
     <p>
-      "Eight animals share the morning air, each at a pitch of its own. Roar or whistle among them, and they'll shift their calls to be heard around you."
+      "Eight animals share the morning air, each at a pitch of its own. Roar or whistle among them, and they'll shift to be heard around you. Call like one, and it answers."
     </p>
-    <p>"Call like one of them, and it answers. Can you hear back from all eight before sunrise?"</p>
+    <p>
+      "Three evenly spaced calls set a beat. Keep it as the gold cue counts down, leave the animals room between your calls, and they'll fall silent for you. Each solo of a second or more adds to your score. What's your best by sunrise?"
+    </p>
     if high_score.best.score is some(score) { <p class="best">{words.best(score)}</p> }
     <div class="row">
       <button class="join" autofocus on.click={join()}>"Join the chorus"</button>
