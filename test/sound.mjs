@@ -9,13 +9,32 @@ import { extname, join } from "node:path"
 import { setTimeout as sleep } from "node:timers/promises"
 
 // This runs in the page, and gives it a function that names the loudest frequency, or 0 in silence.
+// It also keeps the highest sample in either channel, and the most animals that have called at once.
 function tapSpeakers() {
-  let analyser
+  let analyser, splitter
+  window.highestSample = 0
+  window.mostVoices = 0
+  function watchLevels(context) {
+    const splitter = new ChannelSplitterNode(context, { numberOfOutputs: 2 })
+    for (const channel of [0, 1]) {
+      const meter = new AnalyserNode(context, { fftSize: 32768 })
+      const samples = new Float32Array(meter.fftSize)
+      connect.call(splitter, meter, channel)
+      setInterval(() => {
+        meter.getFloatTimeDomainData(samples)
+        for (const sample of samples) highestSample = Math.max(highestSample, Math.abs(sample))
+        mostVoices = Math.max(mostVoices, document.querySelectorAll(".climber.sounding").length)
+      }, 200)
+    }
+    return splitter
+  }
   const connect = AudioNode.prototype.connect
   AudioNode.prototype.connect = function (target) {
     if (target instanceof AudioDestinationNode) {
       analyser ??= new AnalyserNode(this.context, { fftSize: 8192, smoothingTimeConstant: 0 })
+      splitter ??= watchLevels(this.context)
       connect.call(this, analyser)
+      connect.call(this, splitter)
     }
     return connect.call(this, target)
   }
@@ -106,6 +125,21 @@ async function listen(send, address) {
   await click("Pause")
   await expect("Pause silences the forest", "loudestHertz() == 0", 500)
 
+  // A sweep wakes the sleepers. With a beat, they all burst in together as the player's roar ends.
+  await click("Start over")
+  await mouse("mousePressed", 60)
+  for (let hertz = 60; hertz < 7000; hertz *= 1.15, await sleep(50)) await mouse("mouseMoved", hertz)
+  await mouse("mouseReleased", 7000)
+  for (let calls = 0; calls < 3 || (calls < 12 && (await run("mostVoices")) < 6); calls++) {
+    await mouse("mousePressed", 200)
+    await sleep(2000)
+    await mouse("mouseReleased", 200)
+    await sleep(4000)
+  }
+  await expect("six or more animals call at once", "mostVoices >= 6")
+  const peak = await run("highestSample")
+  await expect(`the sound and its echo don't clip, at a peak of ${peak.toFixed(2)}`, "0.1 < highestSample && highestSample < 0.9")
+
   const hasNotice = `document.body.textContent.includes("can't play the forest's sound")`
   await expect("a browser with sound shows no notice", `!${hasNotice}`)
   await send("Page.addScriptToEvaluateOnNewDocument", { source: "delete window.AudioContext" })
@@ -119,7 +153,7 @@ const profile = mkdtempSync(join(tmpdir(), "dawn-"))
 const flags = ["--headless", "--no-sandbox", "--remote-debugging-pipe", "--disable-background-networking"]
 const chromium = spawn(process.env.CHROME_PATH ?? "chromium", [...flags, `--user-data-dir=${profile}`], {
   stdio: ["ignore", "ignore", "pipe", "pipe", "pipe"],
-  signal: AbortSignal.timeout(120_000),
+  signal: AbortSignal.timeout(180_000),
 })
 chromium.stderr.resume()
 const server = createServer(serveSite).listen(0, "127.0.0.1")
