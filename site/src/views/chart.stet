@@ -28,7 +28,9 @@ pub view Chart(chorus: Chorus) {
     </svg>
     <figcaption>
       <span>"0:00"</span>
-      <span>"Your calls are white, your solos are shafts of light, and answers are ringed in gold."</span>
+      <span>
+        "Your calls are white, your solos are shafts of light, and answers are ringed in gold."
+      </span>
       <span>{words.clock(chorus.now)}</span>
     </figcaption>
   </figure>

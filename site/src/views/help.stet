@@ -31,9 +31,7 @@ pub view Help() {
       <Key mark="cue" path="M24 0 V18">
         "Your next beat, with the seconds left above. Call as this bar crosses the gold line."
       </Key>
-      <Key mark="solo" path="M8 9 H40">
-        "A solo. It's fainter if it was too short to count."
-      </Key>
+      <Key mark="solo" path="M8 9 H40">"A solo. It's fainter if it was too short to count."</Key>
       <Key mark="haze" path="M0 9 H48">
         "Your habit of calling here. Animals avoid it until it fades."
       </Key>

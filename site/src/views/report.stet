@@ -10,7 +10,12 @@ import ./chart { Chart }
 import ./figures { Figure }
 
 pub view Paused() {
-  <dialog.Dialog class="report" aria-label="Paused" on.close={morning.resume()} on.keydown={commands.press_while_paused(event)}>
+  <dialog.Dialog
+    class="report"
+    aria-label="Paused"
+    on.close={morning.resume()}
+    on.keydown={commands.press_while_paused(event)}
+  >
     <h2 tabindex="-1" autofocus>"The morning so far"</h2>
     <Report/>
     <footer>

@@ -44,7 +44,8 @@ test "sunrise ends a held call, outlasts a press of Space, and leads to another 
   tab.click("Another dawn")
   wait(1500ms)
   expect tab.count(css(".lesson")) == 0
-  expect tab.texts(css("header p")) == ["Score 0.0 s", "No beat", "0 of 8 answered", "Sunrise in 3:59"]
+  expect tab.texts(css("header p"))
+    == ["Score 0.0 s", "No beat", "0 of 8 answered", "Sunrise in 3:59"]
 }
 
 // The dialog opens over the forest, so any of its buttons may appear under the player's finger.
