@@ -184,6 +184,11 @@ pub fn Animal.act(edit self, now: Int, heard: Soundscape, edit rng: Rng) {
       and 3 * @species.rest <= 4 * (@ready_at - @calls[new].end) <= 5 * @species.rest
   }
 
+  // Its wait is counted from the end of its rest, so a hurried call has none.
+  claim every new in (old @calls.size)..@calls.size {
+    @calls[new].waited == (if is_hurrying { 0 } else { now - old @ready_at })
+  }
+
   // Nothing puts its next call off, except being drowned out, and then only by 900 ms.
   claim if @calls.size == old @calls.size {
     @ready_at <= (if identical(@calls, old @calls) { old @ready_at } else { now + 900 })

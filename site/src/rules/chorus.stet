@@ -7,7 +7,7 @@ import ./habits { Habits }
 import ./likeness { distance, most_alike, resembles }
 import ./pitch { Band, Pitch, band_of }
 import ./player_call { PlayerCall }
-import ./solo { Solos }
+import ./solo { Solo, Solos }
 import ./soundscape { Soundscape }
 import ./species { Species }
 import ./surroundings { Surroundings }
@@ -52,6 +52,25 @@ pub type Chorus {
   claim every number, species in @answerers {
     0 <= number < @player_calls.size and resembles(@player_calls[number], species)
   }
+  // No moment at which an animal is calling is part of a solo.
+  claim every solo in @solos.all {
+    every animal in @animals {
+      every call in animal.calls { max(solo.start, call.start) >= min(solo.end, call.end) }
+    }
+  }
+  // A solo goes on only while the call that began it does, and keeps pace with the clock.
+  claim every solo in @solos.all { solo.end <= @now }
+  claim if @solos.is_going_on {
+    @solos.all.last() is some(solo) and @voice?.start == solo.start and solo.end == @now
+  }
+  // The beat is never over half a second late, and the player is expected one interval after their
+  // last call began.
+  claim if @rhythm.beat is some(beat) {
+    @now <= beat.expected_at + 500
+      and @player_calls.size >= 3
+      and beat.expected_at - beat.interval
+        == (@voice?.start else @player_calls[@player_calls.size - 1].start)
+  }
 
 pub fn Chorus.new(seed: Int) -> Chorus {
   Chorus { animals: Species.all.map(species => Animal(species)), rng: random.new(seed) }
@@ -66,6 +85,18 @@ pub fn Chorus.answering_count(self) -> Int { @animals.count(animal => animal.ans
 
 // The player has one voice, so this does nothing in the middle of a call.
 pub fn Chorus.start_call(edit self, pitch: Pitch) {
+  spec is_new = (old @voice) is none and old @now < sunrise
+  spec is_on_beat = (old @rhythm.beat) is some(beat) and -500 <= old @now - beat.expected_at <= 500
+
+  // An on-beat call keeps the beat and begins a solo. Any other ends the beat, and begins none.
+  claim if is_new and is_on_beat {
+    @rhythm.beat?.interval == old @rhythm.beat?.interval
+      and @solos.is_going_on
+      and @solos.all == old @solos.all + [Solo { start: @now, end: @now }]
+  }
+
+  claim if is_new and not is_on_beat { @rhythm.beat is none and identical(@solos, old @solos) }
+
   if @voice is not none or @is_over() { return }
   @voice = PlayerCall(@now, pitch)
   @rhythm.start_call(@now)
@@ -86,6 +117,18 @@ pub fn Chorus.end_call(edit self) {
   } else {
     identical(self, old self)
   }
+
+  // A beat is kept, or else set by the last three calls, unless the next call is already overdue.
+  claim if (old @voice) is some(made) {
+    interval = (old @rhythm.beat?.interval) else steady_pace(@player_calls)
+    if interval is some(kept) and @now <= made.start + kept + 500 {
+      @rhythm.beat is some(beat) and beat.interval == kept and beat.call_length == @now - made.start
+    } else {
+      @rhythm.beat is none
+    }
+  }
+
+  claim @solos.all == old @solos.all
 
   // No sleeper is asked to answer.
   claim if @answerers.get(old @player_calls.size) is some(chosen) {
@@ -114,6 +157,17 @@ pub fn Chorus.end_call(edit self) {
   species = @answerer_of(call) else return
   @answerers[number] = species
   @animals[Int(species)].invite(@now, Answer(number, call))
+}
+
+// The later interval between the last three calls, if both are from 3 to 12 s and differ by 0.5 s
+// at most.
+spec fn steady_pace(calls: [PlayerCall]) -> Int? {
+  if calls.size < 3 { return none }
+  earlier = calls[calls.size - 2].start - calls[calls.size - 3].start
+  later = calls[calls.size - 1].start - calls[calls.size - 2].start
+  is_steady =
+    3000 <= min(earlier, later) and max(earlier, later) <= min(min(earlier, later) + 500, 12_000)
+  if is_steady { later } else { none }
 }
 
 spec fn Chorus.may_answer(self, call: PlayerCall, species: Species) -> Bool {
@@ -176,13 +230,50 @@ pub fn Chorus.advance_to(edit self, time: Int) {
     }
   }
 
+  // While the player is silent, only being late ends their beat.
+  claim if (old @voice) is none
+      and (old @rhythm.beat) is some(beat)
+      and @now <= beat.expected_at + 500 {
+    @rhythm.beat == beat
+  }
+
   // Only a later call of the player's can stop an answer from coming in time.
   claim if @player_calls.size == old @player_calls.size { @keeps_promises_of(old self) }
 
-  while @now + step_length <= time and not @is_over() { @step() }
+  while @now + step_length <= time and not @is_over() {
+    invariant old @now <= @now <= max(old @now, time)
+    invariant if old @now < @now < sunrise {
+      every animal in @animals { animal.has_patience_at(@now) }
+    }
+
+    invariant if @voice is some(call) {
+      (old @voice) is some(earlier)
+        and (call.pitches.size - earlier.pitches.size) * step_length == @now - old @now
+    }
+
+    invariant if (old @voice) is none and (old @rhythm.beat) is some(beat) {
+      @rhythm.beat == beat or @now > beat.expected_at + 500
+    }
+
+    @step()
+  }
 }
 
 fn Chorus.step(edit self) {
+  // A solo grows by every step in which no animal is calling, and never changes once it's over.
+  spec is_quiet = every animal in old @animals {
+    every call in animal.calls { not call.is_sounding(old @now) }
+  }
+
+  claim if old @solos.is_going_on and is_quiet {
+    @solos.all.last()?.end == @now and @solos.is_going_on == (@voice is not none)
+  }
+
+  claim @solos.all.size == old @solos.all.size
+  claim every i, solo in old @solos.all {
+    @solos.all[i] == solo or (old @solos.is_going_on and i == @solos.all.size - 1)
+  }
+
   claim @player_calls.size >= old @player_calls.size
   claim if @player_calls.size == old @player_calls.size { @keeps_promises_of(old self) }
 

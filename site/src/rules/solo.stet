@@ -18,10 +18,18 @@ pub fn Solo.counts(self) -> Bool { @length() >= shortest_that_counts }
 
 // The last of `all` may still be going on.
 pub type Solos { pub readonly all: List<Solo> = [], pub readonly is_going_on: Bool = false }
+  claim if @is_going_on { @all.size > 0 }
+  // No moment is counted twice.
+  claim every solo in @all { solo.start <= solo.end }
+  claim every later in 0..@all.size {
+    every earlier in 0..later { @all[earlier].end <= @all[later].start }
+  }
 
 pub fn Solos.new() -> Solos { Solos {} }
 
 pub fn Solos.begin(edit self, now: Int) {
+  proved require every solo in @all { solo.end <= now }
+
   @all.push(Solo { start: now, end: now })
   @is_going_on = true
 }
@@ -41,5 +49,9 @@ pub fn Solos.step(edit self, caller: Species?) {
 }
 
 pub fn Solos.score(self) -> Int {
+  spec total =
+    @all.sum(solo => if solo.end - solo.start >= 1000 { solo.end - solo.start } else { 0 })
+  claim result % 100 == 0 and result <= total < result + 100
+
   round_down(@all.sum(solo => if solo.counts() { solo.length() } else { 0 }))
 }

@@ -81,7 +81,7 @@ pub spec fn Surroundings.justifies(self, before: [Call], after: [Call]) -> Bool 
       identical(after[i], before[i]) or @justifies_break(before[i], after[i])
     })
     and (every i in before.size..after.size {
-      @justifies_band(after[i].band) and @justifies_start(after[i])
+      @justifies_band(after[i].band) and @justifies_start(after[i]) and @spares_player(after[i])
     })
 }
 
@@ -99,6 +99,15 @@ spec fn Surroundings.justifies_start(self, call: Call) -> Bool {
     and (@is_open(call.band, call.end)
       or call.answer is not none
       or call.waited >= @listener.patience)
+}
+
+// While the player has a beat, a call that starts during theirs, or overlaps the kept time, is an
+// answer or comes from an animal that's out of patience.
+spec fn Surroundings.spares_player(self, call: Call) -> Bool {
+  beat = @beat else return true
+  (kept_from, kept_until) = (beat.expected_at - 500, beat.expected_at + beat.call_length + 500)
+  is_in_the_way = @voice is not none or (call.start < kept_until and kept_from < call.end)
+  not is_in_the_way or call.answer is not none or call.waited >= @listener.patience
 }
 
 // It breaks off only while its call is being drowned out.
