@@ -66,7 +66,7 @@ pub spec fn Surroundings.is_open(self, band: Band, until: Int) -> Bool {
 
 // Whether `heard` gives the true answer to everything that an animal can ask it.
 pub spec fn Surroundings.sounds_like(self, heard: Soundscape) -> Bool {
-  every band: Band {
+  heard.beat == @beat and every band: Band {
     heard.noise(band) == @noise(band)
       and heard.crowding(band) == @crowding(band)
       and every until: Int { heard.is_open(band, until) == @is_open(band, until) }
