@@ -226,7 +226,7 @@ fn Animal.hurries(self, now: Int, beat: Beat?) -> Bool {
 }
 
 fn Animal.listen(edit self, now: Int, heard: Soundscape, edit rng: Rng) {
-  proved require @wants_to_call(now) or @hurries(now, heard.beat)
+  proved require @wants_to_call(now) or @must_hurry(now, heard.beat)
 
   band = heard.least_crowded(@species)
   end = now + @species.length

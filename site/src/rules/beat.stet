@@ -6,8 +6,9 @@ pub const leeway = 500
 
 pub type Interval = Int where 3000 <= it <= 12_000
 
-// `call_length` is how long the player's last finished call went on, by the forest's clock.
-pub data Beat { interval: Interval, expected_at: Int, call_length: Int }
+// `call_length` is how long the player's last finished call went on, by the forest's clock. No
+// call is expected before daybreak, so working out the kept time's start can't overflow.
+pub data Beat { interval: Interval, expected_at: Int, call_length: Int } where expected_at >= 0
 
 pub fn Beat.is_due(self, now: Int) -> Bool { (now - @expected_at).abs() <= leeway }
 

@@ -51,6 +51,9 @@ pub fn Soundscape.crowding(self, band: Band) -> Int {
 
 // Whether there's an opening for a call that would go on `until` then.
 pub fn Soundscape.is_open(self, band: Band, until: Int) -> Bool {
+  // The chorus's claims ask this about every band and time, and would have to assume an answer.
+  claim never panics
+
   if @noise(band) > 0 { return false }
   beat = @beat else return @voices.size < most_voices
   @player is none and until <= beat.kept_from()
