@@ -1,33 +1,37 @@
-// An animal answers by singing the player's own tune back, squeezed into one band.
-import ./pitch { band_height }
+// An animal answers by singing the player's own tune back, at its full size if its range has room.
+import ./pitch { Band, Pitch, middle_of }
 import ./player_call { PlayerCall }
+import ./species { Species }
 
-// `to` is the position of the player's call among all of theirs.
-pub type Answer { pub readonly to: Int, heights: List<F64> } where heights.size > 0
+// `to` is the position of the player's call among all of theirs, and `tune` has its pitches.
+pub type Answer {
+  pub readonly to: Int,
+  pub readonly tune: List<Pitch>,
+  lowest: Pitch,
+  highest: Pitch,
+} where tune.size > 0
+  claim @tune.has(@lowest) and @tune.has(@highest)
+  claim every pitch in @tune { @lowest <= pitch <= @highest }
 
 pub fn Answer.new(to: Int, call: PlayerCall) -> Answer {
-  claim result.to == to
+  claim result.to == to and result.tune == call.pitches
 
   lowest = call.pitches.min() else panic("a call has at least one pitch")
-  highest = call.pitches.max() else lowest
-  middle = F64(lowest + highest) / 2.0
-
-  // A tune that already fits a band isn't stretched, or an unsteady level call would come back
-  // wild.
-  span = F64(max(highest - lowest, band_height))
-  Answer { to, heights: call.pitches.map(pitch => 0.5 + (F64(pitch) - middle) / span) }
+  Answer { to, tune: call.pitches, lowest, highest: call.pitches.max() else lowest }
 }
 
-// How high the tune is, from 0 to 1, when `progress` of it has gone by.
-pub fn Answer.height_at(self, progress: F64) -> F64 {
-  @heights[(progress * F64(@heights.size)).to_int_clamped(0, @heights.size - 1)]
+// Which step of the tune is being sung when `progress` of it has gone by.
+pub fn Answer.step_at(self, progress: F64) -> Int {
+  (progress * F64(@tune.size)).to_int_clamped(0, @tune.size - 1)
 }
 
-test "a wide tune is squeezed, and a narrow one keeps its size" {
-  var call = PlayerCall(0, 3000)
-  call.hold()
-  call.bend(1000)
-  expect Answer(0, call).heights == [1.0, 0.0]
-  call.bend(3250)
-  expect Answer(0, call).heights == [0.25, 0.75]
+// The tune is sung round the middle of the band. But no animal calls outside its range, so the tune
+// is moved as far as it takes to fit, and squeezed if it's wider than the whole range.
+pub fn Answer.pitch_of(self, step: Int, species: Species, band: Band) -> Pitch {
+  require 0 <= step < @tune.size
+
+  (floor, ceiling) = (species.lowest_pitch(), species.highest_pitch())
+  (height, width) = (@tune[step] - @lowest, @highest - @lowest)
+  if width > ceiling - floor { return floor + height * (ceiling - floor) / width }
+  (middle_of(band) - width.ceil_div(2)).clamp(floor, ceiling - width) + height
 }

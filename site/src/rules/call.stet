@@ -4,7 +4,8 @@ import ./answer { Answer }
 import ./pitch { Band, Pitch, band_height, band_of, bottom_of }
 import ./species { Species }
 
-// `waited` is how long the animal listened for an opening before it began.
+// `waited` is how long the animal listened for an opening before it began. The forest hears a call
+// in its `band` alone, even if it's an answer that's sung wider.
 pub data Call {
   species: Species,
   band: Band,
@@ -22,10 +23,14 @@ pub fn Call.was_broken_off(self) -> Bool { @end < @start + @species.length }
 
 // Both the picture and the sound take a call's pitch from here.
 pub fn Call.pitch_at(self, time: Int) -> Pitch {
-  claim band_of(result) == @band
+  claim if @answer is none { band_of(result) == @band }
 
   progress = @progress_at(time)
-  height = @answer?.height_at(progress) else @species.shape.height_at(progress)
+  if @answer is some(answer) {
+    return answer.pitch_of(answer.step_at(progress), @species, @band)
+  }
+
+  height = @species.shape.height_at(progress)
   bottom_of(@band) + (height * F64(band_height)).to_int_clamped(0, band_height - 1)
 }
 

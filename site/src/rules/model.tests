@@ -19,15 +19,15 @@ data Singer {
   drowned_for: Int = 0,
 }
 
-// `voice` is empty while the player is silent. `starts` has the time at which each of their calls
-// began, and `beat` is the interval of their beat. `on_beat_calls` has the start and the end of
-// each one that's over.
+// `voice` is empty while the player is silent, and `tunes` has the calls they've finished. `starts`
+// has the time at which each of their calls began, and `beat` is the interval of their beat.
+// `on_beat_calls` has the start and the end of each one that's over.
 data Model {
   now: Int = 0,
   singers: List<Singer>,
   songs: List<Song> = [],
   voice: List<Pitch> = [],
-  calls_made: Int = 0,
+  tunes: List<List<Pitch>> = [],
   starts: List<Int> = [],
   last_length: Int = 0,
   beat: Int? = none,
@@ -150,7 +150,7 @@ fn Model.learn_beat(edit self) {
 fn Model.end_call(edit self) {
   tune = replace(edit @voice, [])
   if tune.is_empty() { return }
-  @calls_made += 1
+  @tunes.push(tune)
   if @is_on_beat { @on_beat_calls.push((@last_start(), @now)) }
   @learn_beat()
   (average, length) = (tune.sum(pitch => Int(pitch)) / tune.size, 20 * tune.size)
@@ -164,7 +164,7 @@ fn Model.end_call(edit self) {
   nearest = alike.min_by(species => (average - (500 * species.home + 250)).abs()) else return
   free_at = @song_of(nearest).map(at => @songs[at].end) else @now
   edit singer = @singers[Int(nearest)]
-  singer.owes = @calls_made - 1
+  singer.owes = @tunes.size - 1
   singer.ready_at = min(singer.ready_at, free_at + 400)
 }
 
@@ -212,6 +212,21 @@ fn Model.score(self) -> Int {
   total - total % 100
 }
 
+// Nothing else in the model knows how wide an answer is sung.
+fn Model.answer_pitch(self, song: Song, step: Int) -> F64? {
+  tune = @tunes[try song.answers]
+  (lowest, highest) = (F64(try tune.min()), F64(try tune.max()))
+  (floor, ceiling) = (F64(500 * song.by.lowest), F64(500 * song.by.highest + 499))
+  if highest - lowest > ceiling - floor {
+    return floor + (ceiling - floor) * (F64(tune[step]) - lowest) / (highest - lowest)
+  }
+
+  var shift = F64(500 * song.band + 250) - (lowest + highest) / 2.0
+  if lowest + shift < floor { shift = floor - lowest }
+  if highest + shift > ceiling { shift = ceiling - highest }
+  F64(tune[step]) + shift
+}
+
 fn songs_in(chorus: Chorus, species: Species) -> List<Song> {
   chorus.animal(species).calls.map(call => Song {
     by: call.species,
@@ -237,7 +252,7 @@ fn Pair.step(edit self, pitch: Pitch?) {
   @chorus.advance_to(@chorus.now + 20)
   @model.step(pitch)
 
-  expect (@chorus.now, @chorus.player_calls.size) == (@model.now, @model.calls_made)
+  expect (@chorus.now, @chorus.player_calls.size) == (@model.now, @model.tunes.size)
   expect @chorus.rhythm.beat?.expected_at == @model.expected_at()
   for band, habit in @model.habits { expect @chorus.habits.strength(band) == habit }
   for singer in @model.singers {
@@ -285,6 +300,18 @@ fn Pair.play(edit self, move: Move) {
 
   expect @chorus.solos.all.map(solo => (solo.start, solo.end)) == @model.solos()
   expect @chorus.solos.score() == @model.score()
+  for song in @model.songs { @compare_answer(song) }
+}
+
+// Compares the middle of each step of the tune.
+fn Pair.compare_answer(self, song: Song) {
+  steps = @model.tunes[song.answers else return].size
+  call = @chorus.animal(song.by).calls.first_where(call => call.start == song.start)
+  for step in 0..steps {
+    time = song.start + song.by.length * (2 * step + 1) / (2 * steps)
+    expected = @model.answer_pitch(song, step) else panic("the song is an answer")
+    expect call.map(sung => F64(sung.pitch_at(time)).is_near(expected, 1.0)) == true
+  }
 }
 
 type Moves = List<Move> where it.size <= 12

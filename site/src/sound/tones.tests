@@ -1,3 +1,5 @@
+import ../rules/performing { sing }
+
 test "only those who are calling have a tone, at the pitch of their call" {
   var chorus = Chorus(1)
   chorus.advance_to(760)
@@ -58,6 +60,17 @@ test "an answer sounds the player's tune, and is louder than a plain call" {
   answer = chorus.animal(:owl).calls[1]
   expect animal_tone(answer, 3900).volume
     > animal_tone(Call { ..answer, answer: none }, 3900).volume
+}
+
+test "a wide answer sounds at its full size" {
+  var chorus = Chorus(1)
+  chorus.advance_to(2000)
+  sing(edit chorus, [196.0, 117.0], 1400)
+  for (time, expected) in [(3800, 466.0), (4500, 359.0), (5180, 277.0)] {
+    chorus.advance_to(time)
+    heard = tones_of(chorus)[Int(Species.owl)]?.hertz else 0.0
+    expect heard.is_near(expected, expected / 100.0)
+  }
 }
 
 test "each animal sounds just while it calls, in that call's band and in a voice of its own" {

@@ -62,6 +62,19 @@ test "an answer is linked to the call that it answers, and the animal's move is 
   expect heights_in(tab.attribute(css(".voice-toad .moves"), "d")) == [6750, 6750, 7750, 7750]
 }
 
+// The slide is from 196 to 117 Hz, and the answer's from 466 to 277, round the middle of band 6.
+test "a wide answer is drawn at its full size, and as a level dash in the chart" {
+  tab = begin()
+  wait(2s)
+  draw(tab, [2200, 1900, 1600, 1307], 1400ms)
+  wait(2s)
+  outline = heights_in(tab.attribute(css(".voice-owl .answer .ribbon"), "d"))
+  expect (outline[0], outline[outline.size / 2]) == (8500 - 3696, 8500 - 2803)
+  expect heights_in(tab.attribute(css(".answer-link"), "d")).last() == 8500 - 3696
+  tab.click("Pause")
+  expect heights_in(tab.attribute(css(".voice-owl .answers"), "d")) == [8500 - 3250]
+}
+
 fn heights_in(path: Text?) -> List<Int> {
   points = path else return []
   points.words().list().filter_map(point => point.cut(',').1?.to_int())
