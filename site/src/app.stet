@@ -5,9 +5,12 @@ import ./commands
 import ./controls
 import ./morning
 import ./rules/animal { Animal }
+import ./rules/answer { Answer }
 import ./rules/chorus { Chorus }
+import ./sound/tones
 import ./views/guide
 import ./views/help { Help }
+import ./views/paths
 import ./views/report
 import ./views/scenery { Scenery }
 import ./views/stage { Stage }
@@ -16,6 +19,15 @@ import ./views/welcome { Welcome }
 
 // An animal acts only in its turn, where the chorus's claims judge what it does.
 claim never uses Animal.act except [Chorus.step_animals]
+
+// Only the sound and the picture ask what an answer sings. So how wide that is can't change when
+// any animal calls, the band that it chooses, or the score.
+claim never uses Answer.pitch_of except [
+  tones.tones_of,
+  paths.call_ribbon,
+  paths.link,
+  paths.moves_between,
+]
 
 view Page() {
   live is_welcoming = morning.phase == :welcome
