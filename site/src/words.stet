@@ -2,7 +2,7 @@
 import ./rules/animal { Mood }
 import ./rules/beat { Miss }
 import ./rules/chorus { Chorus }
-import ./rules/likeness { Difference, differences, most_alike }
+import ./rules/likeness { Difference, differences, most_alike, resembles }
 import ./rules/pitch { Pitch, hertz }
 import ./rules/player_call { PlayerCall }
 import ./rules/register { Register, register_of }
@@ -37,7 +37,8 @@ pub table how_to_draw(shape: Shape) -> Str {
 }
 
 // Says what the player's latest call was, and what came of it. If nobody answered, the advice is
-// for the animal that they're studying, or else for the one that they came closest to.
+// for the animal that they're studying, or else for the one that they came closest to. A player
+// who's on the beat and studying nobody isn't trying to imitate, and isn't told how to.
 pub fn latest_call(chorus: Chorus, studied: Species?) -> Text? {
   call = try chorus.player_calls.last()
   number = chorus.player_calls.size - 1
@@ -45,7 +46,14 @@ pub fn latest_call(chorus: Chorus, studied: Species?) -> Text? {
     some(species) if chorus.animal(species).has_answered(number) =>
       "The {species.title} answered you!"
     some(species) => "The {species.title} heard that…"
-    none => advice(call, studied else try most_alike(call, Species.all))
+    none => {
+      species = studied else try most_alike(call, Species.all)
+      if studied is none and chorus.was_on_beat() and not resembles(call, species) {
+        return describe(call)
+      }
+
+      advice(call, species)
+    }
   }
 
   "{describe(call)} {outcome}"

@@ -44,6 +44,53 @@ test "a good imitation of a sleeper says why it got no answer" {
     == "Your level whine lasted 2.0 s. That's the Glass Cicada's call, but it was asleep."
 }
 
+test "an on-beat call gets advice only while a lesson is open" {
+  var chorus = expected_at_50([])
+  call(edit chorus, 50_000, 2000)
+  expect latest_call(chorus, none) == "Your level hoot lasted 2.0 s."
+  expect timing(chorus) == "Your solo lasted 2.0 s."
+  expect latest_call(chorus, :owl) == "Your level hoot lasted 2.0 s. For the Moss Owl: slide down."
+
+  // The advice doesn't turn up during the next call, or when the beat is lost.
+  chorus.advance_to(each(53_000, 56_000, 57_000))
+  chorus.start_call(hoot)
+  expect latest_call(chorus, none) == "Your level hoot lasted 2.0 s."
+}
+
+test "a call that sets the beat or misses it still gets advice, even during the next" {
+  advised = "Your level hoot lasted 2.0 s. For the Moss Owl: slide down."
+  var chorus = after_calls([2000, 8000, 14_000])
+  chorus.advance_to(20_000)
+  chorus.start_call(hoot)
+  expect latest_call(chorus, none) == advised
+  for missed in [25_000, 27_000] {
+    expect latest_call(after_calls([2000, 8000, 14_000, 20_000, missed]), none) == advised
+  }
+}
+
+test "a call that begins in the same step as an on-beat tap is early, and gets advice" {
+  var chorus = expected_at_50([])
+  call(edit chorus, 50_000, 0)
+  call(edit chorus, 50_000, 2000)
+  expect latest_call(chorus, none) == "Your level hoot lasted 2.0 s. For the Moss Owl: slide down."
+}
+
+test "an on-beat call still says who answered, or that it was a sleeper's" {
+  var chorus = expected_at_50([])
+  call(edit chorus, 50_000, 900)
+  chorus.advance_to(52_000)
+  expect latest_call(chorus, none) == "Your level hoot lasted 0.9 s. The Barrel Toad answered you!"
+
+  chorus = after_calls([2000, 8000, 14_000])
+  chorus.advance_to(20_000)
+  chorus.start_call(7100)
+  chorus.advance_to(22_000)
+  chorus.end_call()
+  expect chorus.was_on_beat()
+  expect latest_call(chorus, none)
+    == "Your level whine lasted 2.0 s. That's the Glass Cicada's call, but it was asleep."
+}
+
 test "the player's favorite register is the one they spent longest in" {
   var chorus = after_level_call(1700, 900)
   for start in [5000, 6000] {

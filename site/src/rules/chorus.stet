@@ -83,6 +83,13 @@ pub fn Chorus.is_over(self) -> Bool { @now >= sunrise }
 // How many of the animals have answered the player.
 pub fn Chorus.answering_count(self) -> Int { @animals.count(animal => animal.answer_count() > 0) }
 
+// Whether the last call that the player finished began on the beat, as those that have a solo did.
+// Of two calls that began in the same step, the second was early.
+pub fn Chorus.was_on_beat(self) -> Bool {
+  [.., before, last] = @player_calls else return false
+  before.start < last.start and @solos.all.any(solo => solo.start == last.start)
+}
+
 // The player has one voice, so this does nothing in the middle of a call.
 pub fn Chorus.start_call(edit self, pitch: Pitch) {
   spec is_new = (old @voice) is none and old @now < sunrise

@@ -64,6 +64,17 @@ test "the caption also tells of a solo, and its longest words leave the stage it
   }
 }
 
+test "the caption gives no advice on the beat, until a lesson is opened" {
+  tab = begin()
+  tab.set_frame_rate(5)
+  wait(2s)
+  call_every(tab, 6s, 4)
+  expect tab.texts(css(".caption span"))[0] == "Your level hoot lasted 2.0 s."
+  expect tab.has_text(caption, "solo")
+  tab.click("Moss Owl")
+  expect tab.has_text(caption, "For the Moss Owl: call lower, slide down.")
+}
+
 test "a lesson closes as its own animal begins an answer, and not for another's or an old one" {
   set_time_limit(120s)
   tab = begin()
