@@ -3,7 +3,7 @@ import ./rules/animal { Mood }
 import ./rules/beat { Miss }
 import ./rules/chorus { Chorus }
 import ./rules/likeness { Difference, differences, most_alike, resembles }
-import ./rules/pitch { Pitch, hertz }
+import ./rules/pitch { Pitch, hertz, middle_of }
 import ./rules/player_call { PlayerCall }
 import ./rules/register { Register, register_of }
 import ./rules/shape { Shape }
@@ -42,7 +42,8 @@ pub table how_to_draw(shape: Shape) -> Str {
 pub fn latest_call(chorus: Chorus, studied: Species?) -> Text? {
   call = try chorus.player_calls.last()
   number = chorus.player_calls.size - 1
-  outcome = match chorus.answerers.get(number) {
+  answerer = chorus.answerers.get(number)
+  outcome = match answerer {
     some(species) if chorus.animal(species).has_answered(number) =>
       "The {species.title} answered you!"
     some(species) => "The {species.title} heard that…"
@@ -56,7 +57,26 @@ pub fn latest_call(chorus: Chorus, studied: Species?) -> Text? {
     }
   }
 
+  if studied is some(meant)
+      and answerer is some(chosen)
+      and chosen != meant
+      and chorus.audience.has(meant)
+      and resembles(call, meant) {
+    return "{describe(call)} {outcome} {toward_home(call, meant)}"
+  }
+
   "{describe(call)} {outcome}"
+}
+
+// Of the animals that a call resembles, the one whose home is nearest answers.
+fn toward_home(call: PlayerCall, species: Species) -> Text {
+  miss: Difference = if call.average_pitch() < middle_of(species.home) {
+    :too_low
+  } else {
+    :too_high
+  }
+
+  "For the {species.title}: {remedy(miss, species)}."
 }
 
 fn describe(call: PlayerCall) -> Text {

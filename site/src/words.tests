@@ -1,6 +1,6 @@
 import ./rules/animal { resting }
 import ./rules/chorus { Chorus, expected_at_50 }
-import ./rules/performing { after_calls, call, hoot }
+import ./rules/performing { after_calls, call, hoot, sing }
 
 fn after_level_call(pitch: Pitch, length: Int) -> Chorus {
   var chorus = Chorus(1)
@@ -89,6 +89,39 @@ test "an on-beat call still says who answered, or that it was a sleeper's" {
   expect chorus.was_on_beat()
   expect latest_call(chorus, none)
     == "Your level whine lasted 2.0 s. That's the Glass Cicada's call, but it was asleep."
+}
+
+fn after_rise(start: Int, from: F64, to: F64, length: Int = 700) -> Chorus {
+  var chorus = Chorus(1)
+  chorus.advance_to(start)
+  sing(edit chorus, [from, to], length)
+  chorus
+}
+
+test "if another animal takes an imitation, the caption points toward the studied one's home" {
+  var chorus = after_rise(40_000, 1319.0, 1661.0)
+  expect latest_call(chorus, :bat)
+    == "Your rising whistle lasted 0.7 s. The Ladderbill heard that… For the Thimble Bat: call higher."
+  chorus.advance_to(44_000)
+  answered = "Your rising whistle lasted 0.7 s. The Ladderbill answered you!"
+  expect latest_call(chorus, :bat) == "{answered} For the Thimble Bat: call higher."
+  expect latest_call(chorus, each(none, :ladderbill, :wren)) == answered
+
+  expect latest_call(after_rise(40_000, 1500.0, 1900.0), :ladderbill)
+    == "Your rising whistle lasted 0.7 s. The Thimble Bat heard that… For the Ladderbill: call lower."
+}
+
+test "a call that's too long for the studied animal isn't only pointed toward its home" {
+  expect latest_call(after_rise(40_000, 1319.0, 1661.0, length: 1300), :bat)
+    == "Your rising whistle lasted 1.3 s. The Ladderbill heard that…"
+}
+
+// The ladderbill would have answered this call, but wakes at 25 s.
+test "nobody is pointed toward an animal that slept through their call, even once it has woken" {
+  var chorus = after_rise(10_000, 1319.0, 1661.0)
+  chorus.advance_to(each(14_000, 30_000))
+  expect latest_call(chorus, :ladderbill)
+    == "Your rising whistle lasted 0.7 s. The Thimble Bat answered you!"
 }
 
 test "the player's favorite register is the one they spent longest in" {

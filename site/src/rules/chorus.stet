@@ -17,13 +17,15 @@ import ./timing { step_length, sunrise }
 pub const longest_breath = 8000
 
 // `voice` is the call that the player is making, and `player_calls` has those they've finished.
-// `answerers` has the animal that was invited to answer each of those, if one was.
+// `answerers` has the animal that was invited to answer each of those, if one was. `audience` has
+// the animals that were awake as the last of them ended.
 pub type Chorus {
   pub readonly now: Int = 0,
   pub readonly animals: List<Animal>,
   pub readonly voice: PlayerCall? = none,
   pub readonly player_calls: List<PlayerCall> = [],
   pub readonly answerers: Map<Int, Species> = Map(),
+  pub readonly audience: List<Species> = [],
   pub readonly habits: Habits = Habits(),
   pub readonly rhythm: Rhythm = Rhythm(),
   pub readonly solos: Solos = Solos(),
@@ -161,6 +163,7 @@ pub fn Chorus.end_call(edit self) {
   @player_calls.push(call)
   @rhythm.end_call(@now, @player_calls)
   @solos.finish()
+  @audience = @awake()
   species = @answerer_of(call) else return
   @answerers[number] = species
   @animals[Int(species)].invite(@now, Answer(number, call))
@@ -200,6 +203,10 @@ pub spec fn Chorus.keeps_promises_of(self, earlier: Chorus) -> Bool {
   }
 }
 
+fn Chorus.awake(self) -> List<Species> {
+  Species.all.filter(species => @animal(species).is_awake(@now))
+}
+
 fn Chorus.answerer_of(self, call: PlayerCall) -> Species? {
   claim if result is some(species) { @may_answer(call, species) }
   claim every other: Species {
@@ -208,7 +215,7 @@ fn Chorus.answerer_of(self, call: PlayerCall) -> Species? {
     }
   }
 
-  nearest = try most_alike(call, Species.all.filter(species => @animal(species).is_awake(@now)))
+  nearest = try most_alike(call, @awake())
   if resembles(call, nearest) { nearest } else { none }
 }
 

@@ -1,4 +1,4 @@
-import test_tabs { becomes_true, css, wait }
+import test_tabs { BrowserTab, becomes_true, css, wait }
 import ../playing { begin, call_every, draw, height_of, stage }
 
 with test_tabs
@@ -55,7 +55,10 @@ test "the caption also tells of a solo, and its longest words leave the stage it
     "Your level hoot lasted 1.0 s. For the Ember Howler: call lower, go up then down, take longer.",
     "The Tinsel Wren broke in after a solo of 0.8 s, too short to count. Now you're late, and the beat is lost.",
   ]
+  expect_stage_unmoved(tab)
+}
 
+fn expect_stage_unmoved(tab: BrowserTab) {
   fresh = begin()
   for (width, height) in [(360, 640), (620, 800), (740, 360), (830, 800), (1280, 800)] {
     tab.resize(width, height)
@@ -73,6 +76,26 @@ test "the caption gives no advice on the beat, until a lesson is opened" {
   expect tab.has_text(caption, "solo")
   tab.click("Moss Owl")
   expect tab.has_text(caption, "For the Moss Owl: call lower, slide down.")
+}
+
+// The rise is from 1319 to 1661 Hz. The calls set a beat, so that the caption is a long one.
+test "the caption points toward the studied animal's home, and leaves the stage its height" {
+  set_time_limit(120s)
+  tab = begin()
+  tab.set_frame_rate(4)
+  wait(33s)
+  tab.set_frame_rate(10)
+  tab.click("Thimble Bat")
+  for _ in 0..4 {
+    draw(tab, [5500, 5700, 5900], 900ms)
+    wait(2100ms)
+  }
+
+  wait(2s)
+  expect tab.texts(css(".caption span"))[0]
+    == "Your rising whistle lasted 0.9 s. The Ladderbill answered you! For the Thimble Bat: call higher."
+  expect tab.has_text(css(".timing"), "Now you're late, and the beat is lost.")
+  expect_stage_unmoved(tab)
 }
 
 test "a lesson closes as its own animal begins an answer, and not for another's or an old one" {
