@@ -1,12 +1,7 @@
 #!/usr/bin/env node
 // Plays the built page in Chromium and listens to what reaches the speakers, which a page test can't.
-import { spawn } from "node:child_process"
-import { once } from "node:events"
-import { mkdtempSync, readFile, rmSync, writeFileSync } from "node:fs"
-import { createServer } from "node:http"
-import { tmpdir } from "node:os"
-import { extname, join } from "node:path"
 import { setTimeout as sleep } from "node:timers/promises"
+import { controlsOf, withChromium } from "./support/chromium.mjs"
 
 // This runs in the page, and gives it a function that names the loudest frequency, or 0 in silence.
 // It also keeps the highest sample in either channel, and the most animals that have called at once.
@@ -47,47 +42,9 @@ function tapSpeakers() {
   }
 }
 
-function serveSite(request, response) {
-  const path = request.url === "/" ? "/index.html" : request.url
-  const type = { ".html": "text/html", ".js": "text/javascript" }[extname(path)] ?? "text/plain"
-  readFile(join(process.env.SITE, path), (error, body) => {
-    response.writeHead(error ? 404 : 200, { "content-type": type }).end(body)
-  })
-}
-
-// Returns a function that sends a DevTools command to a new tab, and waits for its result.
-async function openTab(chromium) {
-  const waiting = []
-  let unread = ""
-  chromium.stdio[4].on("data", (chunk) => {
-    const messages = (unread + chunk).split("\0")
-    unread = messages.pop()
-    for (const { id, result } of messages.map((text) => JSON.parse(text))) waiting[id - 1]?.(result)
-  })
-  const send = (method, params, sessionId) =>
-    new Promise((resolve) => {
-      const id = waiting.push(resolve)
-      chromium.stdio[3].write(JSON.stringify({ id, method, params, sessionId }) + "\0")
-    })
-  const { targetId } = await send("Target.createTarget", { url: "about:blank" })
-  const { sessionId } = await send("Target.attachToTarget", { targetId, flatten: true })
-  return (method, params) => send(method, params, sessionId)
-}
-
 async function listen(send, address) {
-  const run = async (expression) =>
-    (await send("Runtime.evaluate", { expression, userGesture: true }))?.result.value
-  const button = (name) =>
-    `[...document.querySelectorAll("button")].find(it => (it.ariaLabel ?? it.textContent) == "${name}")`
-  const click = (name) => run(`${button(name)}.click()`)
+  const { run, button, click, mouse } = controlsOf(send)
   const space = (type) => send("Input.dispatchKeyEvent", { type, key: " ", code: "Space" })
-
-  // The stage runs from 55 Hz at its foot to 8500 cents higher at its top.
-  async function mouse(type, hertz) {
-    const stage = JSON.parse(await run(`JSON.stringify(document.getElementById("stage").getBoundingClientRect())`))
-    const y = stage.bottom - (stage.height * 1200 * Math.log2(hertz / 55)) / 8500
-    await send("Input.dispatchMouseEvent", { type, x: stage.left + 200, y, button: "left", clickCount: 1 })
-  }
 
   // Waits until the expression has been true for `lasting` milliseconds on end.
   async function expect(what, expression, lasting = 0) {
@@ -149,24 +106,4 @@ async function listen(send, address) {
   await expect("a browser without sound says so", hasNotice)
 }
 
-const profile = mkdtempSync(join(tmpdir(), "dawn-"))
-const flags = ["--headless", "--no-sandbox", "--remote-debugging-pipe", "--disable-background-networking"]
-const chromium = spawn(process.env.CHROME_PATH ?? "chromium", [...flags, `--user-data-dir=${profile}`], {
-  stdio: ["ignore", "ignore", "pipe", "pipe", "pipe"],
-  signal: AbortSignal.timeout(180_000),
-})
-chromium.stderr.resume()
-const server = createServer(serveSite).listen(0, "127.0.0.1")
-try {
-  await Promise.all([once(chromium, "spawn"), once(server, "listening")])
-  await listen(await openTab(chromium), `http://127.0.0.1:${server.address().port}/`)
-} catch (error) {
-  if (error.code !== "ENOENT") throw error
-  writeFileSync(process.env.SKIP_FILE, "Chromium isn't installed.")
-} finally {
-  // Chromium's helpers outlive it, and write to the profile. They share its standard error, so that
-  // closes only when the last of them has gone.
-  if (chromium.pid && chromium.kill()) await once(chromium, "close")
-  server.close()
-  rmSync(profile, { recursive: true, force: true })
-}
+await withChromium(listen)
