@@ -62,7 +62,23 @@ path { fill: none; stroke: var(--voice); stroke-linecap: round; stroke-linejoin:
   pointer-events: none;
 }
 
-.lesson p { position: absolute; inset: 0 64% 0 1rem; display: grid; align-content: center; gap: 0.3rem; margin: 0 }
+/* Only the words are over the calls. A dark edge keeps each letter clear, where a panel would hide
+   the calls. It's made of shadows, since a text stroke leaves a hole round each dot. */
+.lesson p {
+  position: absolute;
+  inset: 0 64% 0 1rem;
+  z-index: 1;
+  display: grid;
+  align-content: center;
+  gap: 0.3rem;
+  margin: 0;
+  text-shadow:
+    1px 0 var(--night), -1px 0 var(--night), 0 1px var(--night), 0 -1px var(--night),
+    2px 0 var(--night), -2px 0 var(--night), 0 2px var(--night), 0 -2px var(--night),
+    1px 1px var(--night), -1px 1px var(--night), 1px -1px var(--night), -1px -1px var(--night),
+    0 0 2px var(--night), 0 0 3px var(--night);
+}
+
 .lesson strong { font: 500 1.2rem/1.2 var(--font-heading); color: var(--voice) }
 .lesson small { color: var(--dim) }
 .lesson svg { position: absolute; left: 36%; top: 15%; width: 28%; height: 70%; stroke-width: 4 }

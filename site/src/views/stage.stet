@@ -26,7 +26,7 @@ pub view Stage() {
     on.blur={controls.let_go()}
   >
     <div class="past">
-      // The lesson comes first, so that the calls are drawn over it.
+      // The lesson comes first, so that the calls are drawn over all of it but its words.
       <Lesson/>
       <Picture/>
       <Registers/>
