@@ -269,6 +269,17 @@ pub fn Chorus.advance_to(edit self, time: Int) {
       @rhythm.beat == beat or @now > beat.expected_at + 500
     }
 
+    // The prover can find these three by itself, but then takes three times as long.
+    invariant if (old @voice) is none {
+      every band: Band {
+        @habits.strength(band) * step_length
+          == max((old @habits.strength(band)) * step_length - (@now - old @now), 0)
+      }
+    }
+
+    invariant @player_calls.size >= old @player_calls.size
+    invariant if @player_calls.size == old @player_calls.size { @keeps_promises_of(old self) }
+
     @step()
   }
 }
