@@ -33,3 +33,36 @@ All of it was on the built page in Chromium.
 - **The best:** higher, lower and zero scores in turn, bad saved text, a score saved from another window, and storage that's blocked.
 
 I didn't try a real phone or another browser, or listen to the voices.
+
+## 2027-01-08, again, of a4e47e1
+
+The code is the same, so the two bugs above are still open. Looking where that review didn't, I found two more small ones, both in the controls.
+
+### Bugs
+
+1. **The notice that every animal has answered blocks calls, and can cost the player their beat.**
+   - Input: on a touch screen of 390 by 664, imitate the eight animals in turn, one every 6 s from 34 s on, with the Howler last. When the cue next says "Now", press and hold at 73 Hz, 100 px from the left.
+   - Right: a roar on the beat. README.md says that pressing and holding in the forest calls.
+   - Seen: no call, and then "Now you're late, and the beat is lost." For 5 s the notice lies across most of the forest's width, from 58 to 109 Hz, and hides the Howler as it answers. The same press at 131 Hz, above the notice, kept the beat.
+2. **After a click on a notice's words or on a tooltip, Space and the arrows do nothing.**
+   - Input: at 1280 by 720, click the words of "Every animal answered you", or of the notice that there's no sound. Or hover over Mute, and click its tooltip, which reaches into the forest. Then hold Space.
+   - Right: a call. README.md says that a click on "anything else during play" hands the keys back to the forest.
+   - Seen: no call, even after the notice has gone, while the morning runs on. P still works, and a click in the forest brings the keys back. Closing a notice by its × does no harm.
+
+### For the owner to decide
+
+- **Is larger text to be supported on a phone?** At 390 by 664, with the browser's font at 20 px in place of 16, the help button is off the screen and can't be scrolled to, and the Cicada's lesson runs into the top bar. At 24 px, Mute is off the screen too.
+- **And high-contrast themes?** With forced colors in a light theme, the sky is white, and the player's own calls can hardly be seen. In a dark one, the chosen card's name is black on dark green, and I couldn't see the cue's gold bar, though its countdown shows.
+
+### What I tried
+
+All of it was on the built page in Chromium, and apart from the above it was right.
+
+- **The proved rules on the beat, the kept time, patience, rests, hurrying and fading habits,** through seven whole mornings, against a check written from README.md. They had 2,704 animal calls, and 19 calls of mine at or just past the edge of the beat. A wait can pass an animal's patience by up to 18 ms, which is less than one step of the clock. Every figure in the sunrise's table added up. The help's "two seconds in every six" scored 55 to 62 s.
+- **The keyboard alone:** joining, an answer from all eight, choosing a card, Tab in the middle of a call, Caps Lock, and keys held through sunrise.
+- **The dialogs:** a double click on Pause, sorting each column, Start over, and Escape at sunrise.
+- **The sound:** at 8, 16 and 96 kHz, with no audio worklet, after 21 quick presses of M, after the tab was hidden and frozen in the middle of a call, and after leaving the page and going Back.
+- **Screens:** 22 sizes from 360 px wide up, phones on their sides among them. The longest captions never changed the forest's height. At 667 by 331 the cards have to be scrolled to, and a call's pitch is still right once they are.
+- **Long and slow runs:** twelve mornings in a row and ten minutes on the welcome, by a quickened clock, with no error and the heap under 6 MB. With the processor slowed six times, the clock lost about a second in 48, and a beat held.
+
+I didn't try a real phone, another browser or a screen reader, or listen to the voices.
