@@ -174,3 +174,30 @@ test "a solo is reported once it's over, and until the next call begins" {
   chorus.start_call(hoot)
   expect timing(chorus) == "You were late, and lost the beat."
 }
+
+const no_solo = "No solo: the Ember Howler was already calling."
+
+// The fourth call is on the beat, and is held until that beat has lapsed, at 13.9 s.
+fn after_held_call(length: Int) -> Chorus {
+  var chorus = after_calls([1000, 4000, 7000], length: 500)
+  call(edit chorus, 10_400, length)
+  chorus
+}
+
+test "a call that outlasts one beat and sets another is late, and the new beat can be kept" {
+  var chorus = after_held_call(3600)
+  chorus.advance_to(14_100)
+  expect chorus.rhythm.beat?.interval == 3400
+  expect timing(chorus) == "{no_solo} You were late, but that set a new beat."
+  chorus.advance_to(14_200)
+  chorus.start_call(hoot)
+  expect timing(chorus) == "You're on the beat…"
+}
+
+test "the new beat is lost in its turn, whether the player is silent or still holding the call" {
+  (length, time) = each((3600, 14_400), (4000, 14_500))
+  var chorus = after_held_call(length)
+  chorus.advance_to(time)
+  expect chorus.rhythm.beat is none
+  expect timing(chorus) == "{no_solo} Now you're late, and the beat is lost."
+}

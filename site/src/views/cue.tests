@@ -58,3 +58,17 @@ test "the bar is in view for the last three seconds, and meets the present on th
     wait(1s)
   }
 }
+
+test "the top bar, the cue and the caption agree when a held call sets a new beat" {
+  tab = begin()
+  wait(1s)
+  call_every(tab, 3s, 3, length: 500ms)
+  wait(400ms)
+  call_every(tab, 3700ms, 1, length: 3600ms)
+  expect beat_shown(tab) == "Beat 3.4 s" and tab.texts(count) == ["Now"]
+  expect tab.texts(css(".caption span"))[0] == "Your level hoot lasted 3.6 s."
+  expect tab.texts(css(".timing"))[0].ends_with(". You were late, but that set a new beat.")
+  wait(300ms)
+  expect beat_shown(tab) == "No beat"
+  expect tab.texts(css(".timing"))[0].ends_with(". Now you're late, and the beat is lost.")
+}
