@@ -1,3 +1,4 @@
+import random
 import ./rules/animal { resting }
 import ./rules/chorus { Chorus, expected_at_50 }
 import ./rules/performing { after_calls, call, hoot, sing }
@@ -200,4 +201,32 @@ test "the new beat is lost in its turn, whether the player is silent or still ho
   chorus.advance_to(time)
   expect chorus.rhythm.beat is none
   expect timing(chorus) == "{no_solo} Now you're late, and the beat is lost."
+}
+
+// The calls are about 3.3 s apart, so they often set, keep and miss a beat. Each is a tap, or is
+// held until about when the next one is overdue.
+test "the caption says that a beat is lost as it goes, and never while the player has one" {
+  seed = each(0..20)
+  var chorus = Chorus(seed), rng = random.new(seed), told = Set<Text>()
+  while not chorus.is_over() {
+    length = if rng.below(3) == 0 { rng.between(170, 195) } else { rng.below(10) }
+    for step in 0..max(length + 1, rng.between(148, 182)) {
+      had_beat = chorus.rhythm.beat is not none
+      if step == 0 { chorus.start_call(hoot) }
+      if step == length { chorus.end_call() }
+      chorus.advance_to(chorus.now + 20)
+      news = timing(chorus) else ""
+      if chorus.rhythm.beat is not none {
+        expect not news.contains("lost")
+      } else {
+        expect not news.contains("new beat") and not news.contains("You have a beat")
+        if had_beat { expect news.contains("lost") }
+      }
+
+      told.add(news)
+    }
+  }
+
+  // The morning has to have tried both.
+  expect told.any(news => news.contains("lost")) and told.any(news => news.contains("new beat"))
 }

@@ -24,6 +24,8 @@ pub fn Beat.overlaps_kept_time(self, start: Int, end: Int) -> Bool {
 pub type Miss = early | overdue(until: Int) | late
 
 pub type Rhythm { pub readonly beat: Beat? = none, pub readonly miss: Miss? = none }
+  // A player who has a beat is never overdue, which the caption would report as having lost it.
+  claim if @beat is not none { @miss is not some(:overdue(_)) }
 
 pub fn Rhythm.new() -> Rhythm { Rhythm {} }
 
