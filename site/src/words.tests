@@ -203,11 +203,11 @@ test "the new beat is lost in its turn, whether the player is silent or still ho
   expect timing(chorus) == "{no_solo} Now you're late, and the beat is lost."
 }
 
-// The calls are about 3.3 s apart, so they often set, keep and miss a beat. Each is a tap, or is
-// held until about when the next one is overdue.
-test "the caption says that a beat is lost as it goes, and never while the player has one" {
-  seed = each(0..20)
-  var chorus = Chorus(seed), rng = random.new(seed), told = Set<Text>()
+// Checks the caption at each step of a morning, and returns all that it said of the beat. The calls
+// are about 3.3 s apart, so they often set, keep and miss one. Each is a tap, or is held until
+// about when the next is overdue.
+fn check_morning(seed: Int) -> List<Text> {
+  var chorus = Chorus(seed), rng = random.new(seed), told = List<Text>()
   while not chorus.is_over() {
     length = if rng.below(3) == 0 { rng.between(170, 195) } else { rng.below(10) }
     for step in 0..max(length + 1, rng.between(148, 182)) {
@@ -223,10 +223,17 @@ test "the caption says that a beat is lost as it goes, and never while the playe
         if had_beat { expect news.contains("lost") }
       }
 
-      told.add(news)
+      if told.last() != news { told.push(news) }
     }
   }
 
-  // The morning has to have tried both.
-  expect told.any(news => news.contains("lost")) and told.any(news => news.contains("new beat"))
+  told
+}
+
+test "the caption says that a beat is lost as it goes, and never while the player has one" {
+  var told = List<Text>()
+  for seed in 0..20 { told += check_morning(seed) }
+
+  // The mornings have to have tried a solo that outlasts its beat and sets another.
+  expect told.any(news => news.ends_with(". You were late, but that set a new beat."))
 }

@@ -20,7 +20,8 @@ pub fn Beat.overlaps_kept_time(self, start: Int, end: Int) -> Bool {
 }
 
 // How the player lost their beat. They're `overdue` until they call again, and that call is `late`
-// if it begins before another whole interval has gone by.
+// if it begins before another whole interval has gone by. A call that outlasts one beat and sets
+// another is `late` too.
 pub type Miss = early | overdue(until: Int) | late
 
 pub type Rhythm { pub readonly beat: Beat? = none, pub readonly miss: Miss? = none }
@@ -44,6 +45,7 @@ pub fn Rhythm.end_call(edit self, now: Int, calls: [PlayerCall]) {
   [.., first, second, third] = calls else return
   interval =
     @beat?.interval else steady_interval(first.start, second.start, third.start) else return
+  if @miss is some(:overdue(_)) { @miss = :late }
   @beat = Beat { interval, expected_at: third.start + interval, call_length: now - third.start }
 
   // The call may have been held until the next one was overdue.
