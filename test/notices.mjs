@@ -1,0 +1,65 @@
+#!/usr/bin/env node
+// Checks that no notice or tooltip keeps the player from calling. A page test can't take the sound away.
+import { setTimeout as sleep } from "node:timers/promises"
+import { withChromium } from "./support/chromium.mjs"
+import { expect, imitations, middleOf, openGame } from "./support/game.mjs"
+
+const desktop = { width: 1280, height: 720 }
+const noSound = "This browser can't play the forest's sound here, but you can still call and watch."
+const everyoneAnswered = "Every animal answered you. You're one of the chorus now!"
+
+// The last call begins at 76 s, and this waits until the Howler has answered it.
+async function winEveryoneOver(game) {
+  for (const [i, [hertz, length]] of Object.values(imitations).entries()) {
+    await game.waitUntil(34_000 + 6000 * i)
+    await game.sing(hertz, length)
+  }
+  for (let tries = 0; tries < 35 && !(await game.text(".toast")); tries++) await game.wait(100)
+  expect("a notice says that every animal answered", (await game.text(".toast span")) === everyoneAnswered)
+}
+
+async function showTooltip(game, label) {
+  await game.pointer("move", await game.pointAt(440))
+  await game.pointer("move", middleOf(await game.box(`[aria-label="${label}"]`)))
+  await game.wait(500)
+  for (let tries = 0; tries < 100 && !(await game.box("[role=tooltip]"))?.y; tries++) await sleep(20)
+  return game.box("[role=tooltip]")
+}
+
+// Whether holding Space and an arrow makes a call and bends it.
+async function doKeysWork(game, arrow = "ArrowUp") {
+  const before = await game.box(".aim")
+  for (const key of [" ", arrow]) await game.key("keyDown", key)
+  await game.wait(300)
+  const [isCalling, after] = [await game.isCalling(), await game.box(".aim")]
+  for (const key of [" ", arrow]) await game.key("keyUp", key)
+  return isCalling && (arrow === "ArrowUp" ? after.y < before.y : after.y > before.y)
+}
+
+async function checkKeys(open) {
+  let game = await open(desktop)
+  await game.join("Join the chorus")
+  expect("a notice says that there's no sound", (await game.text(".toast span")) === noSound)
+  await game.click(".toast span")
+  expect("the keys work after a click on its words", await doKeysWork(game))
+  await game.click(".toast button")
+  expect("they work after a click on its ×", (await doKeysWork(game)) && !(await game.text(".toast")))
+  await game.clickAt(middleOf(await showTooltip(game, "Mute")))
+  expect("they work after a click where Mute's tooltip is showing", await doKeysWork(game))
+
+  await game.click(`[aria-label="Pause"]`)
+  expect("Pause opens the chart, and Space makes no call", (await game.box("dialog figure")) && !(await doKeysWork(game)))
+  await game.click("dialog .primary")
+  expect("the keys work once play resumes", await doKeysWork(game, "ArrowDown"))
+
+  game = await open(desktop)
+  await game.join()
+  await winEveryoneOver(game)
+  await game.click(".toast span")
+  expect("the keys work after a click on its words", await doKeysWork(game))
+}
+
+await withChromium(async (send, address) => {
+  const open = (device) => openGame(send, address, device)
+  await checkKeys(open)
+})
