@@ -18,9 +18,9 @@ async function winEveryoneOver(game) {
   expect("a notice says that every animal answered", (await game.text(".toast span")) === everyoneAnswered)
 }
 
-async function showTooltip(game, label) {
+async function showTooltip(game, tool) {
   await game.pointer("move", await game.pointAt(440))
-  await game.pointer("move", middleOf(await game.box(`[aria-label="${label}"]`)))
+  await game.pointer("move", middleOf(tool))
   await game.wait(500)
   for (let tries = 0; tries < 100 && !(await game.box("[role=tooltip]"))?.y; tries++) await sleep(20)
   return game.box("[role=tooltip]")
@@ -44,7 +44,7 @@ async function checkKeys(open) {
   expect("the keys work after a click on its words", await doKeysWork(game))
   await game.click(".toast button")
   expect("they work after a click on its ×", (await doKeysWork(game)) && !(await game.text(".toast")))
-  await game.clickAt(middleOf(await showTooltip(game, "Mute")))
+  await game.clickAt(middleOf(await showTooltip(game, await game.box(`[aria-label="Mute"]`))))
   expect("they work after a click where Mute's tooltip is showing", await doKeysWork(game))
 
   await game.click(`[aria-label="Pause"]`)
@@ -59,7 +59,29 @@ async function checkKeys(open) {
   expect("the keys work after a click on its words", await doKeysWork(game))
 }
 
+// This clicks whatever is drawn, so it covers any part or popup that's added later.
+async function checkEveryClick(open) {
+  for (const button of ["left", "middle", "right"]) {
+    const game = await open(desktop)
+    const failures = []
+    async function tryClick(point) {
+      await game.clickAt(point, button)
+      await game.ask(() => document.querySelector("dialog .primary")?.click())
+      await game.wait(0)
+      if (!(await game.ask(() => document.activeElement.id === "stage"))) failures.push(`${point.x}, ${point.y}`)
+      await game.click("#stage")
+    }
+
+    await game.join("Join the chorus")
+    const parts = (await game.boxes("main *:not(svg *, #stage *, .animal *)")).filter((box) => box.width > 0)
+    for (const part of parts) await tryClick(middleOf(part))
+    for (const tool of await game.boxes("[data-tip]")) await tryClick(middleOf(await showTooltip(game, tool)))
+    expect(`a ${button} click on anything leaves the keys with the forest`, parts.length > 20, failures)
+  }
+}
+
 await withChromium(async (send, address) => {
   const open = (device) => openGame(send, address, device)
+  await checkEveryClick(open)
   await checkKeys(open)
 })

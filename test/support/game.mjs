@@ -24,8 +24,8 @@ function holdClock() {
   }
 }
 
-export function expect(what, isTrue) {
-  if (!isTrue) throw new Error(`expected that ${what}`)
+export function expect(what, isTrue, failures = []) {
+  if (!isTrue || failures.length > 0) throw new Error([`expected that ${what}`, ...failures].join("\n  "))
   console.log(`ok: ${what}`)
 }
 
