@@ -31,3 +31,6 @@ dialog h2 { font: 500 1.8rem/1.2 var(--font-heading); outline: none }
 
 /* Toasts sit above the animals' cards. */
 .toasts { --toasts-inset: auto 1rem 8rem auto }
+
+/* A tooltip may reach into the forest, so a press goes through it. */
+.tip { pointer-events: none }

@@ -82,6 +82,6 @@ async function checkEveryClick(open) {
 
 await withChromium(async (send, address) => {
   const open = (device) => openGame(send, address, device)
-  await checkEveryClick(open)
   await checkKeys(open)
+  await checkEveryClick(open)
 })

@@ -39,10 +39,13 @@ view Page() {
       role="presentation"
       inert={@is_welcoming}
       on.click={controls.give_keys_to_forest()}
+      on.auxclick={controls.give_keys_to_forest()}
+      on.contextmenu={controls.give_keys_to_forest()}
     >
       <div class.unseen={@is_welcoming}><TopBar/></div>
       <Stage/>
       <div class.unseen={@is_welcoming}><guide.Caption/><guide.Cards/></div>
+      <toasts.ToastList/>
     </div>
     match morning.phase {
       :welcome => <Welcome/>
@@ -51,7 +54,6 @@ view Page() {
       :reading_help => <Help/>
       :finished => <report.Sunrise/>
     }
-    <tooltips.Tooltips/>
-    <toasts.ToastList/>
+    <tooltips.Tooltips popup_class="tip"/>
   </main>
 }
