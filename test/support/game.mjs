@@ -2,8 +2,15 @@
 import { setTimeout as sleep } from "node:timers/promises"
 import { controlsOf } from "./chromium.mjs"
 
-// This runs in the page, and takes over its frames and timers.
+// This runs in the page. It takes over its frames and timers, and makes every morning the same.
 function holdClock() {
+  let seed = 1
+  crypto.getRandomValues = (numbers) => {
+    const bytes = new Uint8Array(numbers.buffer, numbers.byteOffset, numbers.byteLength)
+    bytes.set(bytes.map(() => (seed = (seed * 48271) % 2147483647)))
+    return numbers
+  }
+
   let now = 0, lastId = 0
   const waiting = new Map()
   const schedule = (due, callback) => (waiting.set(++lastId, { due, callback }), lastId)
@@ -30,6 +37,10 @@ export function expect(what, isTrue, failures = []) {
 }
 
 export const middleOf = ({ x, y, width, height }) => ({ x: x + width / 2, y: y + height / 2 })
+
+// This allows for the browser's rounding.
+export const isInside = (inner, outer) =>
+  Math.max(outer.left - inner.left, outer.top - inner.top, inner.right - outer.right, inner.bottom - outer.bottom) < 0.1
 
 // A call that each animal answers, as the frequencies that it slides through and its length.
 export const imitations = {
@@ -87,6 +98,20 @@ export async function openGame(send, address, { width, height, font = 16, isTouc
     }, selector)
   const box = async (selector) => (await boxes(selector))[0]
 
+  // The box of each line of text in the elements that match, even if it spills out of them.
+  const inkOf = (selector) =>
+    ask((selector) => {
+      const lines = []
+      for (const element of document.querySelectorAll(selector)) {
+        const [walker, range] = [document.createTreeWalker(element, NodeFilter.SHOW_TEXT), new Range()]
+        while (walker.nextNode()) {
+          range.selectNode(walker.currentNode)
+          lines.push(...range.getClientRects())
+        }
+      }
+      return lines.filter((line) => line.width > 0).map((line) => line.toJSON())
+    }, selector)
+
   // Moves a finger or the mouse. `step` is "down", "move" or "up".
   async function pointer(step, { x, y }, button = "left") {
     if (isTouch) {
@@ -137,5 +162,5 @@ export async function openGame(send, address, { width, height, font = 16, isTouc
     await wait(0)
   }
 
-  return { ask, wait, waitUntil, resize, text, isCalling, box, boxes, pointer, clickAt, click, key, pointAt, sing, join }
+  return { ask, wait, waitUntil, resize, text, isCalling, box, boxes, inkOf, pointer, clickAt, click, key, pointAt, sing, join }
 }
