@@ -4,16 +4,30 @@ p { margin: 0; white-space: nowrap; color: var(--dim) }
 b { font-weight: 600; font-variant-numeric: tabular-nums; color: var(--gold) }
 div { display: flex }
 
-@media (width < 940px) {
+@media (width < 58.75em) {
   h1 { display: none }
   div { margin-left: auto }
 }
 
-@media (width < 700px) {
-  header { gap: 0.6rem; padding: 0.3rem 0.2rem 0.3rem 0.7rem; font-size: 0.72rem }
+/* Each figure keeps its width, so that a new one never moves the buttons to a second row. */
+@media (width < 43.75em) {
+  header { flex-wrap: wrap; gap: 0 0.6rem; padding: 0.3rem 0.2rem 0.3rem 0.7rem }
   p { line-height: 1.15 }
   b { display: block }
-  #score, #beat { min-width: 3.4em }
+  #score, #beat { width: 6.5ch }
+}
+
+@media (width < 24em) {
+  header { column-gap: 0.3rem }
+}
+
+/* Here the buttons may need that row, so they grow no bigger than a fingertip. */
+@media (width < 22.5em) {
+  button { min-width: 0; min-height: 0; max-width: 44px; max-height: 44px; padding: 0 }
+}
+
+@media (width < 700px) {
+  header { font-size: 0.72rem }
 }
 
 @media (height < 560px) {
