@@ -57,21 +57,23 @@ path { fill: none; stroke: var(--voice); stroke-linecap: round; stroke-linejoin:
 .lesson {
   position: absolute;
   inset-inline: 2.2rem 0;
+  display: flex;
+  flex-direction: column;
   border-block: 1px dashed color-mix(in srgb, var(--voice) 65%, transparent);
   background: linear-gradient(to right, rgb(6 13 20 / 0.85), rgb(6 13 20 / 0.75) 55%, rgb(6 13 20 / 0.1) 80%);
   pointer-events: none;
 }
 
+/* Words that are taller than their animal's range spill toward the middle of the forest. */
+.lesson.low { flex-direction: column-reverse }
+
 /* Only the words are over the calls. A dark edge keeps each letter clear, where a panel would hide
    the calls. It's made of shadows, since a text stroke leaves a hole round each dot. */
 .lesson p {
-  position: absolute;
-  inset: 0 64% 0 1rem;
   z-index: 1;
   display: grid;
-  align-content: center;
   gap: 0.3rem;
-  margin: 0;
+  margin: auto 64% auto 1rem;
   text-shadow:
     1px 0 var(--night), -1px 0 var(--night), 0 1px var(--night), 0 -1px var(--night),
     2px 0 var(--night), -2px 0 var(--night), 0 2px var(--night), 0 -2px var(--night),
@@ -113,7 +115,7 @@ path { fill: none; stroke: var(--voice); stroke-linecap: round; stroke-linejoin:
   .lesson small { font-size: 0.7rem; line-height: 1.2 }
 }
 
-@media (height < 560px) {
+@media (height < 560px), (width < 19em) {
   .lesson small { display: none }
 }
 
@@ -123,6 +125,6 @@ path { fill: none; stroke: var(--voice); stroke-linecap: round; stroke-linejoin:
 
 @media (width < 600px) {
   .lesson { background: linear-gradient(to right, rgb(6 13 20 / 0.9) 50%, rgb(6 13 20 / 0.2) 75%) }
-  .lesson p { inset: 0 40% 0 0.4rem }
+  .lesson p { margin-inline: 0.4rem 40% }
   .lesson svg { left: 61%; width: 37% }
 }

@@ -3,6 +3,7 @@
 import icons { Icon }
 import ../morning
 import ../rules/animal { Animal }
+import ../rules/pitch { band_count }
 import ../rules/species { Species }
 import ../words
 import ./figures { Figure }
@@ -79,6 +80,7 @@ pub view Lesson() {
 
   <div
     class="lesson voice-{species.name}"
+    class.low={species.home < band_count / 2}
     key={species}
     style.bottom="{percent_up(species.lowest_pitch())}%"
     style.top="{100.0 - percent_up(species.highest_pitch())}%"
