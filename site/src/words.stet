@@ -12,6 +12,10 @@ import ./rules/species { Species }
 
 pub const everyone_answered = "Every animal answered you. You're one of the chorus now!"
 
+// The caption keeps room for these, since neither of its halves is ever longer.
+pub const longest_about_call = "Your wavering whistle lasted 8.0 s. For the Ember Howler: call lower, go up then down, take longer."
+pub const longest_about_timing = "The Ember Howler broke in after a solo of 0.8 s, too short to count. You were early, but that set a new beat."
+
 pub fn frequency(pitch: Pitch) -> Text {
   value = hertz(pitch).round()
   if value < 1000.0 { "{value.to_fixed(0)} Hz" } else { "{(value / 1000.0).to_fixed(1)} kHz" }

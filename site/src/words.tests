@@ -2,6 +2,7 @@ import random
 import ./rules/animal { resting }
 import ./rules/chorus { Chorus, expected_at_50 }
 import ./rules/performing { after_calls, call, hoot, sing }
+import ./rules/pitch { nearest_pitch }
 
 fn after_level_call(pitch: Pitch, length: Int) -> Chorus {
   var chorus = Chorus(1)
@@ -236,4 +237,23 @@ test "the caption says that a beat is lost as it goes, and never while the playe
 
   // The mornings have to have tried a solo that outlasts its beat and sets another.
   expect told.any(news => news.ends_with(". You were late, but that set a new beat."))
+}
+
+test "no word on a call is longer than the one that the caption keeps room for" {
+  (shape, length) = (Shape.all[each(0..Shape.all.size)], each(400, 1300, 7900))
+  for band in 0..16 {
+    var chorus = Chorus(1)
+    chorus.advance_to(40_000)
+    heights = List.filled_by(11, i => F64(500 * band) + 600.0 * shape.height_at(F64(i) / 10.0))
+    sing(edit chorus, heights.map(cents => hertz(nearest_pitch(cents))), length)
+    chorus.advance_to(chorus.now + 4000)
+    for studied in Species.all {
+      expect latest_call(chorus, studied).map(told => told.size <= longest_about_call.size) == true
+    }
+  }
+}
+
+test "nor is any word on the beat" (miss: Miss, has_beat: Bool, broken_by: Species?) {
+  solo = Solo { start: 0, end: each(0, 800, 8000), broken_by }
+  expect "{describe_solo(solo)} {describe_miss(miss, has_beat)}".size <= longest_about_timing.size
 }

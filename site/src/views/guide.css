@@ -1,12 +1,21 @@
-/* There's room for the longest caption, so that the stage never changes height under a call. */
+/* The longest caption lies here unseen and sets the height, whatever the font. The real one lies over
+   it, so the stage never changes height under a call. */
+.room { position: relative; display: grid; min-height: 3rem; font: 1.1rem/1.2 var(--font-heading) }
+.room::before { content: attr(data-call) }
+.room::after { content: attr(data-timing) }
+
+/* These have narrower lines, since a shorter caption may break less luckily. */
+.room::before, .room::after { padding: 0 1rem; visibility: hidden }
+
 .caption {
+  position: absolute;
+  inset: 0;
   display: grid;
-  place-content: center;
-  min-height: 3rem;
+  place-content: safe center;
+  overflow: auto;
   margin: 0;
-  padding: 0 1rem;
+  padding: 0 0.5rem;
   text-align: center;
-  font: 1.1rem/1.2 var(--font-heading);
 }
 
 .timing { color: var(--gold) }
@@ -98,19 +107,27 @@ path { fill: none; stroke: var(--voice); stroke-linecap: round; stroke-linejoin:
   .pace { animation-name: none }
 }
 
-@media (width < 1240px) {
+/* The layout changes at widths in ems, which follow the browser's font. Text shrinks at widths in
+   pixels, so that a larger font always gives larger text. */
+@media (width < 77.5em) {
   .animal { flex-direction: column; gap: 0.2rem; padding: 0.35rem 0.2rem }
   .about { justify-items: center }
+}
+
+@media (width < 51.25em), (height < 560px) {
+  .cards { gap: 0.25rem; padding: 0 0.5rem 0.5rem }
+  .about { display: none }
+  .portrait { width: min(2rem, 100%) }
+}
+
+@media (width < 1240px) {
   .about strong { font-size: 0.82rem }
   .lesson strong { font-size: 1rem }
   .lesson small { font-size: 0.75rem; line-height: 1.25 }
 }
 
 @media (width < 820px), (height < 560px) {
-  .caption { min-height: 2.6rem; font-size: 0.9rem }
-  .cards { gap: 0.25rem; padding: 0 0.5rem 0.5rem }
-  .about { display: none }
-  .portrait { width: min(2rem, 100%) }
+  .room { min-height: 2.6rem; font-size: 0.9rem }
   .lesson strong { font-size: 0.9rem }
   .lesson small { font-size: 0.7rem; line-height: 1.2 }
 }
@@ -120,7 +137,13 @@ path { fill: none; stroke: var(--voice); stroke-linecap: round; stroke-linejoin:
 }
 
 @media (width < 700px) {
-  .caption { min-height: 4.4rem }
+  .room { min-height: 4.4rem }
+}
+
+/* A phone on its side has no height to spare, so there a caption takes more only while it needs it. */
+@media (height < 560px) and (orientation: landscape) {
+  .room::before, .room::after { content: none }
+  .caption { position: static }
 }
 
 @media (width < 600px) {
