@@ -2,7 +2,8 @@
   position: absolute;
   inset: 0;
   display: grid;
-  align-content: center;
+  align-content: safe center;
+  overflow-y: auto;
   justify-items: start;
   gap: min(1.1rem, 2vh);
   padding: 1rem clamp(1.25rem, 7vw, 7rem);
@@ -30,7 +31,7 @@ small { display: flex; align-items: center; gap: 0.5em; color: var(--dim) }
 .join:hover { background: var(--cream) }
 
 @media (width < 700px) {
-  .welcome { align-content: end; padding-bottom: 2rem; background: linear-gradient(to top, rgb(6 13 20 / 0.96) 27rem, transparent 34rem) }
+  .welcome { align-content: safe end; padding-bottom: 2rem; background: linear-gradient(to top, rgb(6 13 20 / 0.96) 27rem, transparent 34rem) }
   h1 { max-width: none }
 }
 
