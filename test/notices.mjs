@@ -5,6 +5,7 @@ import { withChromium } from "./support/chromium.mjs"
 import { expect, imitations, middleOf, openGame } from "./support/game.mjs"
 
 const desktop = { width: 1280, height: 720 }
+const phone = { width: 390, height: 664, isTouch: true }
 const noSound = "This browser can't play the forest's sound here, but you can still call and watch."
 const everyoneAnswered = "Every animal answered you. You're one of the chorus now!"
 
@@ -34,6 +35,35 @@ async function doKeysWork(game, arrow = "ArrowUp") {
   const [isCalling, after] = [await game.isCalling(), await game.box(".aim")]
   for (const key of [" ", arrow]) await game.key("keyUp", key)
   return isCalling && (arrow === "ArrowUp" ? after.y < before.y : after.y > before.y)
+}
+
+// Holds a press at that frequency, and says whether it made a call.
+async function doesPressCall(game, hertz, length) {
+  const point = await game.pointAt(hertz)
+  await game.pointer("down", point)
+  await game.wait(length)
+  const isCalling = await game.isCalling()
+  await game.pointer("up", point)
+  return isCalling
+}
+
+async function checkPresses(open) {
+  let game = await open(phone)
+  await game.join()
+  await winEveryoneOver(game)
+  await game.waitUntil(82_000)
+  const [notice, stage] = [await game.box(".toast"), await game.box("#stage")]
+  expect("a press at 73 Hz calls while it shows", await doesPressCall(game, 73, 2000))
+  expect("that's a roar on the beat", /^Your level roar lasted 2.0 s\..* solo/.test(await game.text(".caption")))
+  expect("the beat is kept", (await game.text("#beat")) === "Beat 6.0 s")
+  expect("the notice was on the screen, below the forest", stage.bottom <= notice.top && notice.bottom <= phone.height)
+
+  game = await open(phone)
+  await game.join("Join the chorus")
+  for (const hertz of [73, 6000]) {
+    const didCall = await doesPressCall(game, hertz, 300)
+    expect(`a press at ${hertz} Hz calls while there's a notice of no sound`, didCall && (await game.text(".toast span")) === noSound)
+  }
 }
 
 async function checkKeys(open) {
@@ -82,6 +112,7 @@ async function checkEveryClick(open) {
 
 await withChromium(async (send, address) => {
   const open = (device) => openGame(send, address, device)
+  await checkPresses(open)
   await checkKeys(open)
   await checkEveryClick(open)
 })
