@@ -2,7 +2,7 @@
 // Checks that no notice or tooltip keeps the player from calling. A page test can't take the sound away.
 import { setTimeout as sleep } from "node:timers/promises"
 import { withChromium } from "./support/chromium.mjs"
-import { expect, imitations, middleOf, openGame } from "./support/game.mjs"
+import { expect, imitations, isInside, middleOf, openGame } from "./support/game.mjs"
 
 const desktop = { width: 1280, height: 720 }
 const phone = { width: 390, height: 664, isTouch: true }
@@ -110,8 +110,56 @@ async function checkEveryClick(open) {
   }
 }
 
+// This asks what each point of the forest would give a press to, so it covers anything that might lie there.
+function coveredPoints() {
+  const stage = document.getElementById("stage")
+  const { left, top, right, bottom } = stage.getBoundingClientRect()
+  let count = 0
+  for (let y = Math.max(top, 0) + 1; y < Math.min(bottom - 1, innerHeight); y += 8) {
+    for (let x = left + 1; x < right - 1; x += 16) count += !stage.contains(document.elementFromPoint(x, y))
+  }
+  return count
+}
+
+async function checkEveryScreen(open) {
+  const screens = {
+    16: [[320, 568], [390, 664], [820, 1180], [1280, 720], [740, 360], [667, 331]],
+    24: [[390, 664], [820, 1180], [1280, 720]],
+  }
+  const overlap = (one, other) =>
+    Math.min(one.right, other.right) - Math.max(one.left, other.left) > 0.1 &&
+    Math.min(one.bottom, other.bottom) - Math.max(one.top, other.top) > 0.1
+  const failures = []
+  for (const font of [16, 24]) {
+    const game = await open({ ...desktop, font })
+    await game.join()
+    await winEveryoneOver(game)
+
+    // Unmuting brings the second notice.
+    for (const count of [1, 2]) {
+      if (count === 2) await game.key("keyDown", "m")
+      for (const [width, height] of screens[font]) {
+        await game.resize(width, height)
+        const fail = (why) => failures.push(`${count} at ${width} by ${height} with a ${font} px font: ${why}`)
+        const [notices, parts] = [await game.boxes(".toast"), await game.boxes("#stage, header, .animal")]
+        const seen = [await game.box(".toasts"), { left: 0, top: 0, right: width, bottom: height }]
+        if (notices.length !== count) fail("missing")
+        if (notices.some((notice) => parts.some((part) => overlap(notice, part)))) fail("hides the forest or a control")
+        if (!(await game.inkOf(".toast span")).every((line) => seen.every((box) => isInside(line, box)))) fail("cut off")
+        if ((await game.ask(coveredPoints)) > 0) fail("takes a press")
+      }
+    }
+
+    for (const tool of await game.boxes("[data-tip]")) {
+      if (!(await showTooltip(game, tool)) || (await game.ask(coveredPoints)) > 0) failures.push("a tooltip takes a press")
+    }
+  }
+  expect("one notice or two can be read, and leave the whole forest to be seen and pressed", true, failures)
+}
+
 await withChromium(async (send, address) => {
   const open = (device) => openGame(send, address, device)
+  await checkEveryScreen(open)
   await checkPresses(open)
   await checkKeys(open)
   await checkEveryClick(open)
