@@ -45,7 +45,7 @@ view Page() {
       <div class.unseen={@is_welcoming}><TopBar/></div>
       <Stage/>
       <div class.unseen={@is_welcoming}><guide.Caption/><guide.Cards/></div>
-      <toasts.ToastList/>
+      <toasts.ToastList class.in-play={morning.phase == :playing}/>
     </div>
     match morning.phase {
       :welcome => <Welcome/>

@@ -1,6 +1,6 @@
 /* The longest caption lies here unseen and sets the height, whatever the font. The real one lies over
    it, so the stage never changes height under a call. */
-.room { position: relative; display: grid; min-height: 3rem; font: 1.1rem/1.2 var(--font-heading) }
+.room { position: relative; display: grid; min-height: 3rem; font: 1.1rem/1.2 var(--font-heading); anchor-name: --caption }
 .room::before { content: attr(data-call) }
 .room::after { content: attr(data-timing) }
 
