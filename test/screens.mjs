@@ -28,6 +28,7 @@ async function checkLessonsAndButtons(game, device) {
   expect(`${nameOf(device)}, each lesson is inside the forest`, true, await strayLessons(game))
   const buttons = await game.boxes("header button")
   expect("all three buttons are on the screen", buttons.filter((box) => isInside(box, windowOf(device))).length === 3)
+  expect("each is big enough for a finger", buttons.every((box) => Math.min(box.width, box.height) >= 44))
   for (const [label, dialog] of [["Pause", "Paused"], ["How to play", "How to play"]]) {
     await game.click(`button[aria-label="${label}"]`)
     expect(`a tap on ${label} works`, await game.box(`dialog[aria-label="${dialog}"]`))
@@ -133,6 +134,8 @@ async function checkWelcomeAndDialogs(game, device) {
       }
       return [...document.querySelectorAll(selector)].filter((it) => !isReached(it)).map((it) => it.textContent)
     }, selector)
+  const joins = await game.boxes(".welcome button")
+  expect("the buttons that join show at once", joins.every((box) => isInside(box, windowOf(device))))
   const failures = await outOfReach(".welcome > *, .welcome button")
   await game.join()
   for (const key of ["p", "?"]) {

@@ -52,6 +52,10 @@
   .aim:not(.calling) span { opacity: 0 }
 }
 
+@media (height >= 560px) and (height < 35em) {
+  .register { letter-spacing: 0; text-transform: none }
+}
+
 @media (height < 560px) {
   .register { font-size: 0.55rem; letter-spacing: 0.04em }
 }

@@ -21,9 +21,9 @@ div { display: flex }
   header { column-gap: 0.3rem }
 }
 
-/* Here the buttons may need that row, so they grow no bigger than a fingertip. */
+/* Here the buttons may need that row, so they stay a fingertip's size in any font. */
 @media (width < 22.5em) {
-  button { min-width: 0; min-height: 0; max-width: 44px; max-height: 44px; padding: 0 }
+  button { width: 44px; height: 44px; min-width: 0; min-height: 0; padding: 0 }
 }
 
 @media (width < 700px) {

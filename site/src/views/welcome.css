@@ -4,6 +4,7 @@
   display: grid;
   align-content: safe center;
   overflow-y: auto;
+  scroll-padding-bottom: 6rem;
   justify-items: start;
   gap: min(1.1rem, 2vh);
   padding: 1rem clamp(1.25rem, 7vw, 7rem);
