@@ -112,6 +112,8 @@ export async function openGame(send, address, { width, height, font = 16, isTouc
       return lines.filter((line) => line.width > 0).map((line) => line.toJSON())
     }, selector)
 
+  const screenshot = async () => (await send("Page.captureScreenshot", { optimizeForSpeed: true })).data
+
   // Moves a finger or the mouse. `step` is "down", "move" or "up".
   async function pointer(step, { x, y }, button = "left") {
     if (isTouch) {
@@ -162,5 +164,5 @@ export async function openGame(send, address, { width, height, font = 16, isTouc
     await wait(0)
   }
 
-  return { ask, wait, waitUntil, resize, text, isCalling, box, boxes, inkOf, pointer, clickAt, click, key, pointAt, sing, join }
+  return { ask, wait, waitUntil, resize, text, isCalling, box, boxes, inkOf, screenshot, pointer, clickAt, click, key, pointAt, sing, join }
 }

@@ -1,0 +1,64 @@
+#!/usr/bin/env node
+// Looks at the page's pixels in high-contrast themes, which a page test can't turn on.
+import { withChromium } from "./support/chromium.mjs"
+import { expect, openGame } from "./support/game.mjs"
+
+// This runs in the page. It gives the contrast between two screenshots at each pixel of a box.
+async function contrasts(pngs, { x, y, width, height }) {
+  const linear = (level) => (level <= 10 ? level / 3294.6 : ((level / 255 + 0.055) / 1.055) ** 2.4)
+  async function luminances(png) {
+    const bitmap = await createImageBitmap(new Blob([Uint8Array.from(atob(png), (c) => c.charCodeAt(0))]))
+    const context = new OffscreenCanvas(bitmap.width, bitmap.height).getContext("2d")
+    context.drawImage(bitmap, 0, 0)
+    const { data } = context.getImageData(x, y, width, height)
+    const at = (i) => 0.2126 * linear(data[i]) + 0.7152 * linear(data[i + 1]) + 0.0722 * linear(data[i + 2])
+    return Array.from({ length: data.length / 4 }, (_, pixel) => at(4 * pixel) + 0.05)
+  }
+  const [one, other] = await Promise.all(pngs.map(luminances))
+  return one.map((level, i) => Math.max(level / other[i], other[i] / level))
+}
+
+// The contrast of each part with what's behind it, which ten of its pixels or more have to reach.
+async function contrastsOf(game, selector) {
+  const boxes = await game.boxes(selector)
+  const restyle = (style) =>
+    game.ask((selector, style) => document.querySelectorAll(selector).forEach((it) => Object.assign(it.style, style)), selector, style)
+  const shown = await game.screenshot()
+  await restyle({ visibility: "hidden" })
+  const hidden = await game.screenshot()
+  await restyle({ visibility: "" })
+  const found = []
+  for (const box of boxes) found.push((await game.ask(contrasts, [shown, hidden], box)).sort((a, b) => b - a)[9])
+  return found
+}
+
+async function slideThreeTimes(game) {
+  await game.join()
+  await game.click(".animal.voice-dove")
+  for (const start of [1000, 5000, 9000]) {
+    await game.waitUntil(start)
+    await game.sing([640, 1319], 1500)
+  }
+  await game.waitUntil(12_000)
+}
+
+async function checkContrast(game, theme) {
+  async function expectContrast(what, selector, count, least) {
+    const found = await contrastsOf(game, selector)
+    const figures = found.map((ratio) => ratio.toFixed(1)).join(", ")
+    expect(`in a ${theme} theme, ${what} can be seen, at ${figures} to 1`, found.length === count && found.every((ratio) => ratio >= least))
+  }
+
+  await slideThreeTimes(game)
+  await expectContrast("the calls", ".voice-player .ribbon", 3, 3)
+  await expectContrast("the cue's bar", ".cue .bar", 1, 3)
+  await expectContrast("the Dove's name", ".animal.voice-dove strong", 1, 4.5)
+  await game.key("keyDown", "p")
+  await expectContrast("the calls in the chart", ".strokes", 1, 3)
+  expect("the chart has all three", (await game.ask(() => document.querySelector(".strokes").getAttribute("d"))).split("M").length === 4)
+}
+
+await withChromium(async (send, address) => {
+  const open = (theme) => openGame(send, address, { width: 1280, height: 720, theme })
+  for (const theme of ["light", "dark"]) await checkContrast(await open(theme), theme)
+})
