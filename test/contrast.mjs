@@ -58,7 +58,50 @@ async function checkContrast(game, theme) {
   expect("the chart has all three", (await game.ask(() => document.querySelector(".strokes").getAttribute("d"))).split("M").length === 4)
 }
 
+// Whatever is drawn in the forest, a card, the chart or the help's key has to look as it usually does.
+async function checkSameAsUsual(game) {
+  const failures = []
+  async function compare(selector, margin = 1) {
+    await game.setTheme(undefined)
+    const boxes = await game.boxes(selector)
+    const usual = await game.screenshot()
+    if (boxes.length === 0) failures.push(`${selector} is missing`)
+    for (const theme of ["light", "dark"]) {
+      await game.setTheme(theme)
+      await game.boxes(selector)
+      const forced = await game.screenshot()
+      let changed = 0
+      for (const { x, y, width, height } of boxes) {
+        const inner = { x: x + margin, y: y + margin, width: width - 2 * margin, height: height - 2 * margin }
+        changed += await game.ask(`async (...it) => (await (${contrasts})(...it)).filter((ratio) => ratio > 1.1).length`, [usual, forced], inner)
+      }
+      if (changed > 0) failures.push(`${changed} pixels of ${selector} differ in a ${theme} theme`)
+    }
+  }
+
+  // Two calls on the beat bring a solo that counts and one that doesn't, and the last is still going on.
+  await slideThreeTimes(game)
+  await game.waitUntil(13_000)
+  await game.sing([60, 60], 500)
+  await game.waitUntil(17_000)
+  await game.pointer("down", await game.pointAt(60))
+  await game.wait(1500)
+  for (const part of [".solo.counted", ".solo:not(.counted)", ".lesson", ".seal", ".cue"]) {
+    if (!(await game.box(part))) failures.push(`${part} is missing`)
+  }
+  await compare("#stage")
+  await compare(".animal", 0)
+  await game.key("keyDown", "p")
+  await compare("figure svg", 4)
+  await game.key("keyDown", "p")
+  await game.key("keyDown", "?")
+  await game.ask(() => document.querySelector(".help ul").scrollIntoView({ block: "center" }))
+  await compare(".help li svg")
+  expect("the pictures and the cards keep their colors in both themes", true, failures)
+}
+
 await withChromium(async (send, address) => {
   const open = (theme) => openGame(send, address, { width: 1280, height: 720, theme })
+  await checkSameAsUsual(await open(undefined))
   for (const theme of ["light", "dark"]) await checkContrast(await open(theme), theme)
 })

@@ -60,9 +60,11 @@ export async function openGame(send, address, { width, height, font = 16, isTouc
   await send("Page.enable")
   await send("Page.setFontSizes", { fontSizes: { standard: font } })
   await send("Emulation.setTouchEmulationEnabled", { enabled: isTouch })
-  await send("Emulation.setEmulatedMedia", {
-    features: theme ? [{ name: "forced-colors", value: "active" }, { name: "prefers-color-scheme", value: theme }] : [],
-  })
+  const setTheme = (theme) =>
+    send("Emulation.setEmulatedMedia", {
+      features: theme ? [{ name: "forced-colors", value: "active" }, { name: "prefers-color-scheme", value: theme }] : [],
+    })
+  await setTheme(theme)
   const resize = (width, height) =>
     send("Emulation.setDeviceMetricsOverride", { width, height, deviceScaleFactor: 1, mobile: isTouch })
   await resize(width, height)
@@ -164,5 +166,5 @@ export async function openGame(send, address, { width, height, font = 16, isTouc
     await wait(0)
   }
 
-  return { ask, wait, waitUntil, resize, text, isCalling, box, boxes, inkOf, screenshot, pointer, clickAt, click, key, pointAt, sing, join }
+  return { ask, wait, waitUntil, resize, setTheme, text, isCalling, box, boxes, inkOf, screenshot, pointer, clickAt, click, key, pointAt, sing, join }
 }
