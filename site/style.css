@@ -58,3 +58,10 @@ dialog h2 { font: 500 1.8rem/1.2 var(--font-heading); outline: none }
 
 /* A tooltip may reach into the forest, so a press goes through it. */
 .tip { pointer-events: none }
+
+/* The pictures tell things by color, so they keep theirs in a high-contrast theme. The words around
+   them follow the theme, and need its background. */
+@media (forced-colors: active) {
+  .scenery, .stage, .cards { forced-color-adjust: none }
+  .game header, .room { background: Canvas }
+}

@@ -102,6 +102,6 @@ async function checkSameAsUsual(game) {
 
 await withChromium(async (send, address) => {
   const open = (theme) => openGame(send, address, { width: 1280, height: 720, theme })
-  await checkSameAsUsual(await open(undefined))
   for (const theme of ["light", "dark"]) await checkContrast(await open(theme), theme)
+  await checkSameAsUsual(await open(undefined))
 })

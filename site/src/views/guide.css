@@ -31,6 +31,7 @@
   padding: 0.5rem;
   border: 1px solid rgb(255 255 255 / 0.1);
   border-radius: var(--radius);
+  color: inherit;
   background: rgb(255 255 255 / 0.04);
   cursor: pointer;
 }

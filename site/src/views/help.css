@@ -7,7 +7,10 @@ svg { flex: none; width: 48px; fill: none; stroke: #63dd94; stroke-linecap: roun
 
 .voice { stroke: var(--cream); stroke-width: 4 }
 .cue { stroke: var(--gold); stroke-width: 3; background: linear-gradient(rgb(255 217 138 / 0.2) 0 0) center / 50% 100% no-repeat }
-.solo { stroke: var(--cream); stroke-width: 4; background: rgb(255 217 138 / 0.2) }
+.solo { stroke: var(--cream); stroke-width: 4; background: linear-gradient(rgb(255 217 138 / 0.2) 0 0) }
 .haze { stroke: rgb(255 226 168 / 0.3); stroke-width: 18; stroke-linecap: butt }
 .wait { stroke-width: 3; stroke-dasharray: 0 9 }
 .answer { stroke: var(--gold); stroke-width: 2 }
+
+/* A high-contrast theme may turn the dialog white. */
+li svg[class] { background-color: var(--popover) }
