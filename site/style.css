@@ -46,13 +46,25 @@ dialog h2 { font: 500 1.8rem/1.2 var(--font-heading); outline: none }
   max-width: none;
   padding: 0 0.5rem;
   overflow: auto;
+  pointer-events: none;
 }
 
 @supports (anchor-name: --caption) {
   .toasts.in-play { --toasts-inset: anchor(--caption top) 0 anchor(--caption bottom) }
 }
 
-.in-play .toast { flex: 1 1 20rem; max-width: 40rem; margin: 0; padding: 0 0.5rem; font-size: 0.85rem; line-height: 1.15; box-shadow: none; animation: none }
+.in-play .toast {
+  flex: 1 1 20rem;
+  max-width: 40rem;
+  margin: 0;
+  padding: 0 0.5rem;
+  font-size: 0.85rem;
+  line-height: 1.15;
+  box-shadow: none;
+  animation: none;
+  pointer-events: auto;
+}
+
 .in-play .toast:only-child { margin-bottom: 0.25rem; padding-block: 0.25rem }
 .game:has(.in-play .toast) .caption { opacity: 0 }
 

@@ -74,6 +74,8 @@ async function checkKeys(open) {
   expect("the keys work after a click on its words", await doKeysWork(game))
   await game.click(".toast button")
   expect("they work after a click on its ×", (await doKeysWork(game)) && !(await game.text(".toast")))
+  const isCaptionOnTop = ({ x, y }) => document.elementFromPoint(x, y).closest(".caption")?.checkVisibility({ opacityProperty: true })
+  expect("the caption is back, with nothing over it", await game.ask(isCaptionOnTop, middleOf(await game.box(".caption"))))
   await game.clickAt(middleOf(await showTooltip(game, await game.box(`[aria-label="Mute"]`))))
   expect("they work after a click where Mute's tooltip is showing", await doKeysWork(game))
 
