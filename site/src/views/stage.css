@@ -52,6 +52,7 @@
   .aim:not(.calling) span { opacity: 0 }
 }
 
+/* In a large font, capitals would run from one register into the next. */
 @media (height >= 560px) and (height < 35em) {
   .register { letter-spacing: 0; text-transform: none }
 }
