@@ -76,6 +76,17 @@ test "Up raises the call itself, and the pitch stays put once the key is lifted"
   expect tab.has_text(css(".caption"), "Your rising whistle")
 }
 
+test "Up and Down together hold the pitch, until one of them is lifted" {
+  tab = begin()
+  wait(2s)
+  for key in ["up", "down", "space"] { tab.key_down(key) }
+  wait(1s)
+  expect tab.texts(css(".aim")) == ["hoot · 640 Hz"]
+  tab.key_up("down")
+  wait(1s)
+  expect tab.texts(css(".aim")) == ["whistle · 1.5 kHz"]
+}
+
 test "the right button doesn't call, and nor does Space with a modifier" {
   tab = begin()
   tab.right_click(stage)

@@ -1,5 +1,5 @@
 import test_tabs { BrowserTab, becomes_true, css, wait }
-import ../playing { begin, call_every, draw, height_of, stage }
+import ../playing { aim_at, begin, call_every, draw, height_of, stage }
 
 with test_tabs
 
@@ -40,6 +40,32 @@ test "following the caption's advice gets an answer, and a seal on that animal's
   expect tab.texts(caption) == ["Your falling hoot lasted 1.2 s. The Moss Owl answered you!"]
   expect tab.count(css(".seal")) == 1 and tab.is_visible("Moss Owl, has answered you")
   expect tab.count(css(".answer-link")) == 1 and tab.count(css(".voice-owl .answer")) == 1
+}
+
+// The ladderbill's call differs in as many ways, and its home is as near.
+test "the briefest tap lasts a tenth of a second, and is advised of the lower of two animals" {
+  tab = begin()
+  wait(2s)
+  tab.press("space")
+  expect tab.texts(caption)
+    == ["Your level hoot lasted 0.1 s. For the Velvet Dove: go down then up, take longer."]
+}
+
+// The call is at 147 Hz.
+test "a pause ends a held imitation, and its answer waits until play resumes" {
+  tab = begin()
+  wait(3s)
+  aim_at(tab, 1702)
+  tab.pointer_down()
+  wait(900ms)
+  tab.press("p")
+  wait(10s)
+  expect tab.texts(css(".summary"))
+    == ["You made 1 call, and liked best to roar. Nobody answered you."]
+  tab.press("p")
+  expect tab.texts(caption) == ["Your level roar lasted 0.9 s. The Barrel Toad heard that…"]
+  wait(500ms)
+  expect tab.texts(caption) == ["Your level roar lasted 0.9 s. The Barrel Toad answered you!"]
 }
 
 // The wren wakes at 19 s, and has a second's patience.

@@ -25,6 +25,22 @@ test "a pause shows that the owl was drowned out, moved and answered" {
   expect tab.count(css(`.voice-owl .answers[d*=",4750 "]:not([d*=",5750 "])`)) == 1
 }
 
+// The calls are at 100 Hz and 2 kHz.
+test "of two registers that tie, the lower is the favorite, and the table begins at the top" {
+  tab = begin()
+  wait(1s)
+  for pitch in each([1035, 6221], [6221, 1035]) {
+    draw(tab, [pitch], 200ms)
+    wait(800ms)
+  }
+
+  tab.click("Pause")
+  expect tab.texts(css(".summary"))
+    == ["You made 2 calls, and liked best to roar. Nobody answered you."]
+  names = tab.texts(css(".name"))
+  expect names.first() == "Glass Cicada" and names.last() == "Ember Howler"
+}
+
 test "sunrise ends a held call, outlasts a press of Space, and leads to another dawn" {
   set_time_limit(120s)
   tab = begin()
