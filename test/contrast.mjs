@@ -1,16 +1,13 @@
 #!/usr/bin/env node
 // Looks at the page's pixels in high-contrast themes, which a page test can't turn on.
-import { withChromium } from "./support/chromium.mjs"
-import { expect, openGame } from "./support/game.mjs"
+import { expect, expectNoFailures } from "./support/checks.mjs"
+import { desktop, withGame } from "./support/game.mjs"
 
 // This runs in the page. It gives the contrast between two screenshots at each pixel of a box.
-async function contrasts(pngs, { x, y, width, height }) {
+async function contrasts(pngs, box) {
   const linear = (level) => (level <= 10 ? level / 3294.6 : ((level / 255 + 0.055) / 1.055) ** 2.4)
   async function luminances(png) {
-    const bitmap = await createImageBitmap(new Blob([Uint8Array.from(atob(png), (c) => c.charCodeAt(0))]))
-    const context = new OffscreenCanvas(bitmap.width, bitmap.height).getContext("2d")
-    context.drawImage(bitmap, 0, 0)
-    const { data } = context.getImageData(x, y, width, height)
+    const { data } = await pixelsOf(png, box)
     const at = (i) => 0.2126 * linear(data[i]) + 0.7152 * linear(data[i + 1]) + 0.0722 * linear(data[i + 2])
     return Array.from({ length: data.length / 4 }, (_, pixel) => at(4 * pixel) + 0.05)
   }
@@ -97,11 +94,10 @@ async function checkSameAsUsual(game) {
   await game.key("keyDown", "?")
   await game.ask(() => document.querySelector(".help ul").scrollIntoView({ block: "center" }))
   await compare(".help li svg")
-  expect("the pictures and the cards keep their colors in both themes", true, failures)
+  expectNoFailures("the pictures and the cards keep their colors in both themes", failures)
 }
 
-await withChromium(async (send, address) => {
-  const open = (theme) => openGame(send, address, { width: 1280, height: 720, theme })
-  for (const theme of ["light", "dark"]) await checkContrast(await open(theme), theme)
-  await checkSameAsUsual(await open(undefined))
+await withGame(async (open) => {
+  for (const theme of ["light", "dark"]) await checkContrast(await open({ ...desktop, theme }), theme)
+  await checkSameAsUsual(await open(desktop))
 })

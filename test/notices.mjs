@@ -1,10 +1,9 @@
 #!/usr/bin/env node
 // Checks that no notice or tooltip keeps the player from calling. A page test can't take the sound away.
 import { setTimeout as sleep } from "node:timers/promises"
-import { withChromium } from "./support/chromium.mjs"
-import { expect, imitations, isInside, middleOf, openGame } from "./support/game.mjs"
+import { expect, expectNoFailures, isInside, middleOf, nameOf, overlap, windowOf } from "./support/checks.mjs"
+import { desktop, imitations, withGame } from "./support/game.mjs"
 
-const desktop = { width: 1280, height: 720 }
 const phone = { width: 390, height: 664, isTouch: true }
 const noSound = "This browser can't play the forest's sound here, but you can still call and watch."
 const everyoneAnswered = "Every animal answered you. You're one of the chorus now!"
@@ -59,7 +58,7 @@ async function checkPresses(open) {
   expect("the notice was on the screen, below the forest", stage.bottom <= notice.top && notice.bottom <= phone.height)
 
   game = await open(phone)
-  await game.join("Join the chorus")
+  await game.join({ isMuted: false })
   for (const hertz of [73, 6000]) {
     const didCall = await doesPressCall(game, hertz, 300)
     expect(`a press at ${hertz} Hz calls while there's a notice of no sound`, didCall && (await game.text(".toast span")) === noSound)
@@ -68,7 +67,7 @@ async function checkPresses(open) {
 
 async function checkKeys(open) {
   let game = await open(desktop)
-  await game.join("Join the chorus")
+  await game.join({ isMuted: false })
   expect("a notice says that there's no sound", (await game.text(".toast span")) === noSound)
   await game.click(".toast span")
   expect("the keys work after a click on its words", await doKeysWork(game))
@@ -100,15 +99,16 @@ async function checkEveryClick(open) {
       await game.clickAt(point, button)
       await game.ask(() => document.querySelector("dialog .primary")?.click())
       await game.wait(0)
-      if (!(await game.ask(() => document.activeElement.id === "stage"))) failures.push(`${point.x}, ${point.y}`)
+      if (!(await game.hasKeys())) failures.push(`${point.x}, ${point.y}`)
       await game.click("#stage")
     }
 
-    await game.join("Join the chorus")
+    await game.join({ isMuted: false })
     const parts = (await game.boxes("main *:not(svg *, #stage *, .animal *)")).filter((box) => box.width > 0)
+    if (parts.length <= 20) failures.push(`only ${parts.length} parts are drawn`)
     for (const part of parts) await tryClick(middleOf(part))
     for (const tool of await game.boxes("[data-tip]")) await tryClick(middleOf(await showTooltip(game, tool)))
-    expect(`a ${button} click on anything leaves the keys with the forest`, parts.length > 20, failures)
+    expectNoFailures(`a ${button} click on anything leaves the keys with the forest`, failures)
   }
 }
 
@@ -128,9 +128,6 @@ async function checkEveryScreen(open) {
     16: [[320, 568], [390, 664], [820, 1180], [1280, 720], [740, 360], [667, 331]],
     24: [[390, 664], [820, 1180], [1280, 720]],
   }
-  const overlap = (one, other) =>
-    Math.min(one.right, other.right) - Math.max(one.left, other.left) > 0.1 &&
-    Math.min(one.bottom, other.bottom) - Math.max(one.top, other.top) > 0.1
   const failures = []
   for (const font of [16, 24]) {
     const game = await open({ ...desktop, font })
@@ -142,9 +139,9 @@ async function checkEveryScreen(open) {
       if (count === 2) await game.key("keyDown", "m")
       for (const [width, height] of screens[font]) {
         await game.resize(width, height)
-        const fail = (why) => failures.push(`${count} at ${width} by ${height} with a ${font} px font: ${why}`)
+        const fail = (why) => failures.push(`${count} ${nameOf({ width, height, font })}: ${why}`)
         const [notices, parts] = [await game.boxes(".toast"), await game.boxes("#stage, header, .animal")]
-        const seen = [await game.box(".toasts"), { left: 0, top: 0, right: width, bottom: height }]
+        const seen = [await game.box(".toasts"), windowOf({ width, height })]
         if (notices.length !== count) fail("missing")
         if (notices.some((notice) => parts.some((part) => overlap(notice, part)))) fail("hides the forest or a control")
         if (!(await game.inkOf(".toast span")).every((line) => seen.every((box) => isInside(line, box)))) fail("cut off")
@@ -156,11 +153,10 @@ async function checkEveryScreen(open) {
       if (!(await showTooltip(game, tool)) || (await game.ask(coveredPoints)) > 0) failures.push("a tooltip takes a press")
     }
   }
-  expect("one notice or two can be read, and leave the whole forest to be seen and pressed", true, failures)
+  expectNoFailures("one notice or two can be read, and leave the whole forest to be seen and pressed", failures)
 }
 
-await withChromium(async (send, address) => {
-  const open = (device) => openGame(send, address, device)
+await withGame(async (open) => {
   await checkEveryScreen(open)
   await checkPresses(open)
   await checkKeys(open)

@@ -1,16 +1,13 @@
 #!/usr/bin/env node
 // Checks that the page fits each supported screen. A page test can't change the browser's font.
-import { withChromium } from "./support/chromium.mjs"
-import { expect, isInside, openGame } from "./support/game.mjs"
+import { expect, expectNoFailures, isInside, nameOf, windowOf } from "./support/checks.mjs"
+import { withGame } from "./support/game.mjs"
 
 const smallest = [
   { width: 320, height: 568, font: 16, isTouch: true },
   { width: 390, height: 664, font: 20, isTouch: true },
   { width: 390, height: 664, font: 24, isTouch: true },
 ]
-
-const windowOf = ({ width, height }) => ({ left: 0, top: 0, right: width, bottom: height })
-const nameOf = ({ width, height, font }) => `at ${width} by ${height} with a ${font} px font`
 
 // Opens each lesson in turn, and names those whose words leave the forest.
 async function strayLessons(game) {
@@ -25,7 +22,7 @@ async function strayLessons(game) {
 
 async function checkLessonsAndButtons(game, device) {
   await game.join()
-  expect(`${nameOf(device)}, each lesson is inside the forest`, true, await strayLessons(game))
+  expectNoFailures(`${nameOf(device)}, each lesson is inside the forest`, await strayLessons(game))
   const buttons = await game.boxes("header button")
   expect("all three buttons are on the screen", buttons.filter((box) => isInside(box, windowOf(device))).length === 3)
   expect("each is big enough for a finger", buttons.every((box) => Math.min(box.width, box.height) >= 44))
@@ -120,7 +117,7 @@ async function checkEveryScreen(open) {
       if (found.length > 0) failures.push(`${nameOf({ ...screen, font })}: ${found.join("; ")}`)
     }
   }
-  expect("everything fits every supported screen", true, failures)
+  expectNoFailures("everything fits every supported screen", failures)
 }
 
 // Whatever is in the welcome or a dialog can be scrolled to, and pressed there.
@@ -144,11 +141,10 @@ async function checkWelcomeAndDialogs(game, device) {
     failures.push(...(await outOfReach("dialog button")))
     await game.click("dialog .primary")
   }
-  expect(`${nameOf(device)}, all of the welcome and the dialogs is in reach`, true, failures)
+  expectNoFailures(`${nameOf(device)}, all of the welcome and the dialogs is in reach`, failures)
 }
 
-await withChromium(async (send, address) => {
-  const open = (device) => openGame(send, address, device)
+await withGame(async (open) => {
   await checkEveryScreen(open)
   for (const device of smallest) {
     for (const check of [checkWelcomeAndDialogs, checkLessonsAndButtons, checkLongCaption]) {

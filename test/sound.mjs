@@ -1,7 +1,10 @@
 #!/usr/bin/env node
 // Plays the built page in Chromium and listens to what reaches the speakers, which a page test can't.
-import { setTimeout as sleep } from "node:timers/promises"
-import { controlsOf, withChromium } from "./support/chromium.mjs"
+import { expect, expectNoFailures } from "./support/checks.mjs"
+import { withGame } from "./support/game.mjs"
+
+// A small window is quicker to draw, which matters on a real clock.
+const laptop = { width: 800, height: 600 }
 
 // This runs in the page, and gives it a function that names the loudest frequency, or 0 in silence.
 // It also keeps the highest sample in either channel, and the most animals that have called at once.
@@ -42,68 +45,72 @@ function tapSpeakers() {
   }
 }
 
-async function listen(send, address) {
-  const { run, button, click, mouse } = controlsOf(send)
-  const space = (type) => send("Input.dispatchKeyEvent", { type, key: " ", code: "Space" })
+const hasNotice = (game) => game.ask(() => document.body.textContent.includes("can't play the forest's sound"))
 
-  // Waits until the expression has been true for `lasting` milliseconds on end.
-  async function expect(what, expression, lasting = 0) {
-    const deadline = Date.now() + 30_000
-    for (let since = null; Date.now() < deadline; await sleep(50)) {
-      since = (await run(expression)) ? (since ?? Date.now()) : null
-      if (since && Date.now() - since >= lasting) return console.log(`ok: ${what}`)
-    }
-    throw new Error(`expected that ${what}, but heard ${await run("loudestHertz()")} Hz`)
+const isSilent = (hertz) => hertz === 0
+const isNear = (expected) => (hertz) => Math.abs(hertz - expected) < 8
+
+async function checkSound(game) {
+  const mouse = async (step, hertz) => game.pointer(step, await game.pointAt(hertz))
+  const mostVoices = () => game.ask(() => window.mostVoices)
+
+  // Waits until the loudest frequency has been right for `lasting` milliseconds on end.
+  async function expectToHear(what, isRight, lasting = 0) {
+    let hertz, since
+    const wasHeard = await game.becomesTrue(async () => {
+      hertz = await game.ask(() => loudestHertz())
+      since = isRight(hertz) ? (since ?? Date.now()) : null
+      return since && Date.now() - since >= lasting
+    })
+    expectNoFailures(what, wasHeard ? [] : [`heard ${hertz} Hz`])
   }
 
-  await send("Page.enable")
-  await send("Page.addScriptToEvaluateOnNewDocument", { source: `(${tapSpeakers})()` })
-  await send("Page.navigate", { url: address })
-  await expect("the page loads in silence", `!!${button("Join the chorus")} && loudestHertz() == 0`)
-  await click("Join the chorus")
-  await expect("the forest has the focus", `document.activeElement.id == "stage"`)
+  await expectToHear("the page loads in silence", isSilent)
+  await game.join({ isMuted: false })
+  expect("the forest has the focus", await game.becomesTrue(game.hasKeys))
 
   // The player's voice starts 4250 cents above 55 Hz.
-  await space("keyDown")
-  await expect("the player's call is at 640 Hz", "Math.abs(loudestHertz() - 640) < 8", 500)
-  await space("keyUp")
+  await game.key("keyDown", " ")
+  await expectToHear("the player's call is at 640 Hz", isNear(640), 500)
+  await game.key("keyUp", " ")
 
-  await mouse("mousePressed", 320)
-  await expect("a press calls at its height's pitch", "Math.abs(loudestHertz() - 320) < 8", 500)
-  await mouse("mouseMoved", 440)
-  await expect("the call follows the pointer up", "Math.abs(loudestHertz() - 440) < 8", 500)
-  await mouse("mouseReleased", 440)
+  await mouse("down", 320)
+  await expectToHear("a press calls at its height's pitch", isNear(320), 500)
+  await mouse("move", 440)
+  await expectToHear("the call follows the pointer up", isNear(440), 500)
+  await mouse("up", 440)
 
   // No gap between the animals' calls is as long as four seconds.
-  await click("Mute")
-  await expect("Mute silences the forest", "loudestHertz() == 0", 4000)
-  await click("Unmute")
-  await expect("the animals are heard again", "loudestHertz() > 0")
-  await click("Pause")
-  await expect("Pause silences the forest", "loudestHertz() == 0", 500)
+  await game.click(`[aria-label="Mute"]`)
+  await expectToHear("Mute silences the forest", isSilent, 4000)
+  await game.click(`[aria-label="Unmute"]`)
+  await expectToHear("the animals are heard again", (hertz) => hertz > 0)
+  await game.click(`[aria-label="Pause"]`)
+  await expectToHear("Pause silences the forest", isSilent, 500)
 
   // A sweep wakes the sleepers. With a beat, they all burst in together as the player's roar ends.
-  await click("Start over")
-  await mouse("mousePressed", 60)
-  for (let hertz = 60; hertz < 7000; hertz *= 1.15, await sleep(50)) await mouse("mouseMoved", hertz)
-  await mouse("mouseReleased", 7000)
-  for (let calls = 0; calls < 3 || (calls < 12 && (await run("mostVoices")) < 6); calls++) {
-    await mouse("mousePressed", 200)
-    await sleep(2000)
-    await mouse("mouseReleased", 200)
-    await sleep(4000)
+  await game.startOver()
+  await mouse("down", 60)
+  for (let hertz = 60; hertz < 7000; hertz *= 1.15, await game.wait(50)) await mouse("move", hertz)
+  await mouse("up", 7000)
+  for (let calls = 0; calls < 3 || (calls < 12 && (await mostVoices()) < 6); calls++) {
+    await mouse("down", 200)
+    await game.wait(2000)
+    await mouse("up", 200)
+    await game.wait(4000)
   }
-  await expect("six or more animals call at once", "mostVoices >= 6")
-  const peak = await run("highestSample")
-  await expect(`the sound and its echo don't clip, at a peak of ${peak.toFixed(2)}`, "0.1 < highestSample && highestSample < 0.9")
-
-  const hasNotice = `document.body.textContent.includes("can't play the forest's sound")`
-  await expect("a browser with sound shows no notice", `!${hasNotice}`)
-  await send("Page.addScriptToEvaluateOnNewDocument", { source: "delete window.AudioContext" })
-  await send("Page.navigate", { url: address })
-  await expect("the page loads without audio", `!!${button("Join the chorus")}`)
-  await click("Join the chorus")
-  await expect("a browser without sound says so", hasNotice)
+  expect("six or more animals call at once", await game.becomesTrue(async () => (await mostVoices()) >= 6))
+  const peak = await game.ask(() => highestSample)
+  expect(`the sound and its echo don't clip, at a peak of ${peak.toFixed(2)}`, 0.1 < peak && peak < 0.9)
+  expect("a browser with sound shows no notice", !(await hasNotice(game)))
 }
 
-await withChromium(listen)
+async function checkNoSound(game) {
+  await game.join({ isMuted: false })
+  expect("a browser without sound says so", await hasNotice(game))
+}
+
+await withGame(async (open) => {
+  await checkSound(await open({ ...laptop, hasSound: true, prepare: tapSpeakers }))
+  await checkNoSound(await open(laptop))
+})

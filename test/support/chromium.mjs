@@ -1,4 +1,4 @@
-// Opens the built page in Chromium, for the scripts in test/.
+// Starts Chromium and serves it the built page. The scripts reach it through game.mjs.
 import { spawn } from "node:child_process"
 import { once } from "node:events"
 import { mkdtempSync, readFile, rmSync, writeFileSync } from "node:fs"
@@ -31,23 +31,6 @@ async function openTab(chromium) {
   const { targetId } = await send("Target.createTarget", { url: "about:blank" })
   const { sessionId } = await send("Target.attachToTarget", { targetId, flatten: true })
   return (method, params) => send(method, params, sessionId)
-}
-
-export function controlsOf(send) {
-  const run = async (expression) =>
-    (await send("Runtime.evaluate", { expression, userGesture: true }))?.result.value
-  const button = (name) =>
-    `[...document.querySelectorAll("button")].find(it => (it.ariaLabel ?? it.textContent) == "${name}")`
-  const click = (name) => run(`${button(name)}.click()`)
-
-  // The stage runs from 55 Hz at its foot to 8500 cents higher at its top.
-  async function mouse(type, hertz) {
-    const stage = JSON.parse(await run(`JSON.stringify(document.getElementById("stage").getBoundingClientRect())`))
-    const y = stage.bottom - (stage.height * 1200 * Math.log2(hertz / 55)) / 8500
-    await send("Input.dispatchMouseEvent", { type, x: stage.left + 200, y, button: "left", clickCount: 1 })
-  }
-
-  return { run, button, click, mouse }
 }
 
 // Calls `visit` with a new tab and the page's address, and cleans up afterward.

@@ -1,6 +1,9 @@
-// Plays the built page by a clock that moves only when a script says so, on a device of its choice.
+// Plays the built page in Chromium, on a device of a script's choice.
 import { setTimeout as sleep } from "node:timers/promises"
-import { controlsOf } from "./chromium.mjs"
+import { middleOf } from "./checks.mjs"
+import { withChromium } from "./chromium.mjs"
+
+export const desktop = { width: 1280, height: 720 }
 
 // This runs in the page. It takes over its frames and timers, and makes every morning the same.
 function holdClock() {
@@ -31,16 +34,20 @@ function holdClock() {
   }
 }
 
-export function expect(what, isTrue, failures = []) {
-  if (!isTrue || failures.length > 0) throw new Error([`expected that ${what}`, ...failures].join("\n  "))
-  console.log(`ok: ${what}`)
+// This runs in the page. It gives a script's questions the pixels of a screenshot, or of a box in it.
+function addPixelsOf() {
+  window.pixelsOf = async (png, box) => {
+    const bitmap = await createImageBitmap(new Blob([Uint8Array.from(atob(png), (c) => c.charCodeAt(0))]))
+    const context = new OffscreenCanvas(bitmap.width, bitmap.height).getContext("2d")
+    context.drawImage(bitmap, 0, 0)
+    const { x = 0, y = 0, width, height } = box ?? bitmap
+    return context.getImageData(x, y, width, height)
+  }
 }
 
-export const middleOf = ({ x, y, width, height }) => ({ x: x + width / 2, y: y + height / 2 })
-
-// This allows for the browser's rounding.
-export const isInside = (inner, outer) =>
-  Math.max(outer.left - inner.left, outer.top - inner.top, inner.right - outer.right, inner.bottom - outer.bottom) < 0.1
+function removeSound() {
+  delete window.AudioContext
+}
 
 // A call that each animal answers, as the frequencies that it slides through and its length.
 export const imitations = {
@@ -54,9 +61,16 @@ export const imitations = {
   "Ember Howler": [[69, 131, 69], 2400],
 }
 
-// Opens the welcome, in a browser that has no sound. `theme` is a high-contrast one, light or dark.
-export async function openGame(send, address, { width, height, font = 16, isTouch = false, theme }) {
-  const { run, button } = controlsOf(send)
+// Calls `play` with a function that opens the welcome afresh on a device, and gives its controls.
+export const withGame = (play) => withChromium((send, address) => play((device) => openGame(send, address, device)))
+
+// `scale` is the screen's pixels to each of the page's, and `theme` is a high-contrast one, light or
+// dark. `prepare` is a function to run in the page before it loads.
+//
+// Sound plays in real time, so a device that `hasSound` has a real clock. On any other, the clock
+// moves only while a script waits.
+async function openGame(send, address, device) {
+  const { width, height, scale = 1, font = 16, isTouch = false, theme, hasSound = false, prepare = () => {} } = device
   await send("Page.enable")
   await send("Page.setFontSizes", { fontSizes: { standard: font } })
   await send("Emulation.setTouchEmulationEnabled", { enabled: isTouch })
@@ -66,18 +80,20 @@ export async function openGame(send, address, { width, height, font = 16, isTouc
     })
   await setTheme(theme)
   const resize = (width, height) =>
-    send("Emulation.setDeviceMetricsOverride", { width, height, deviceScaleFactor: 1, mobile: isTouch })
+    send("Emulation.setDeviceMetricsOverride", { width, height, deviceScaleFactor: scale, mobile: isTouch })
   await resize(width, height)
-  const source = `(${holdClock})(); delete window.AudioContext`
+  const setups = [addPixelsOf, ...(hasSound ? [] : [removeSound, holdClock]), prepare]
+  const source = setups.map((setup) => `(${setup})()`).join(";")
   const { identifier } = await send("Page.addScriptToEvaluateOnNewDocument", { source })
   await send("Page.navigate", { url: address })
-  while (!(await run(`!!${button("Join muted")}`))) await sleep(20)
+  while (!(await ask(() => !!document.querySelector(".welcome button")))) await sleep(20)
   await send("Page.removeScriptToEvaluateOnNewDocument", { identifier })
 
-  // Calls a function in the page, and gives its result.
+  // Calls a function in the page, and gives its result. It counts as a gesture, so it may start sound.
   async function ask(question, ...values) {
     const expression = `(${question})(...${JSON.stringify(values)})`
-    const { result, exceptionDetails } = await send("Runtime.evaluate", { expression, awaitPromise: true, returnByValue: true })
+    const options = { awaitPromise: true, returnByValue: true, userGesture: true }
+    const { result, exceptionDetails } = await send("Runtime.evaluate", { expression, ...options })
     if (exceptionDetails) throw new Error(exceptionDetails.exception.description)
     return result.value
   }
@@ -85,12 +101,22 @@ export async function openGame(send, address, { width, height, font = 16, isTouc
   let now = 0
   async function wait(milliseconds) {
     now += milliseconds
-    await ask((milliseconds) => pass(milliseconds), milliseconds)
+    await (hasSound ? sleep(milliseconds) : ask((milliseconds) => pass(milliseconds), milliseconds))
   }
 
   const waitUntil = (time) => wait(time - now)
+
+  // Asks again and again, for up to half a minute.
+  async function becomesTrue(isTrue) {
+    for (const deadline = Date.now() + 30_000; Date.now() < deadline; await wait(50)) {
+      if (await isTrue()) return true
+    }
+    return false
+  }
+
   const text = (selector) => ask((selector) => document.querySelector(selector)?.textContent.trim(), selector)
   const isCalling = () => ask(() => !!document.querySelector(".aim.calling"))
+  const hasKeys = () => ask(() => document.activeElement.id === "stage")
 
   // Where each element that matches will be once it has finished moving.
   const boxes = (selector) =>
@@ -159,12 +185,28 @@ export async function openGame(send, address, { width, height, font = 16, isTouc
     await pointer("up", await pointAt(hertz.at(-1)))
   }
 
-  // The morning's clock starts here.
-  async function join(label = "Join muted") {
-    await run(`${button(label)}.click()`)
+  // The morning's clock starts in the second frame, and `waitUntil` counts from there.
+  async function startClock() {
+    now = 0
     await wait(0)
     await wait(0)
   }
 
-  return { ask, wait, waitUntil, resize, setTheme, text, isCalling, box, boxes, inkOf, screenshot, pointer, clickAt, click, key, pointAt, sing, join }
+  async function join({ isMuted = true } = {}) {
+    await ask((selector) => document.querySelector(selector).click(), isMuted ? ".welcome .ghost" : ".welcome .join")
+    await startClock()
+  }
+
+  // The game has to be paused.
+  async function startOver() {
+    await ask(() => document.querySelector("dialog footer").scrollIntoView())
+    await click("dialog footer button:first-child")
+    await startClock()
+  }
+
+  return {
+    ask, wait, waitUntil, becomesTrue, resize, setTheme,
+    text, isCalling, hasKeys, box, boxes, inkOf, screenshot,
+    pointer, clickAt, click, key, pointAt, sing, join, startOver,
+  }
 }
