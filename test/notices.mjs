@@ -1,40 +1,11 @@
 #!/usr/bin/env node
-// Checks that no notice or tooltip keeps the player from calling. A page test can't take the sound away.
-import { setTimeout as sleep } from "node:timers/promises"
-import { expect, expectNoFailures, isInside, middleOf, nameOf, overlap, windowOf } from "./support/checks.mjs"
-import { desktop, imitations, withGame } from "./support/game.mjs"
+// Checks when a notice comes, and that no notice or tooltip keeps the player from calling. A page test
+// can't take the sound away.
+import { expect, expectNoFailures, isInside, nameOf, overlap, windowOf } from "./support/checks.mjs"
+import { desktop, withGame } from "./support/game.mjs"
+import { everyoneAnswered, imitations, noSound, showTooltip, winEveryoneOver } from "./support/popups.mjs"
 
 const phone = { width: 390, height: 664, isTouch: true }
-const noSound = "This browser can't play the forest's sound here, but you can still call and watch."
-const everyoneAnswered = "Every animal answered you. You're one of the chorus now!"
-
-// The last call begins at 76 s, and this waits until the Howler has answered it.
-async function winEveryoneOver(game) {
-  for (const [i, [hertz, length]] of Object.values(imitations).entries()) {
-    await game.waitUntil(34_000 + 6000 * i)
-    await game.sing(hertz, length)
-  }
-  for (let tries = 0; tries < 35 && !(await game.text(".toast")); tries++) await game.wait(100)
-  expect("a notice says that every animal answered", (await game.text(".toast span")) === everyoneAnswered)
-}
-
-async function showTooltip(game, tool) {
-  await game.pointer("move", await game.pointAt(440))
-  await game.pointer("move", middleOf(tool))
-  await game.wait(500)
-  for (let tries = 0; tries < 100 && !(await game.box("[role=tooltip]"))?.y; tries++) await sleep(20)
-  return game.box("[role=tooltip]")
-}
-
-// Whether holding Space and an arrow makes a call and bends it.
-async function doKeysWork(game, arrow = "ArrowUp") {
-  const before = await game.box(".aim")
-  for (const key of [" ", arrow]) await game.key("keyDown", key)
-  await game.wait(300)
-  const [isCalling, after] = [await game.isCalling(), await game.box(".aim")]
-  for (const key of [" ", arrow]) await game.key("keyUp", key)
-  return isCalling && (arrow === "ArrowUp" ? after.y < before.y : after.y > before.y)
-}
 
 // Holds a press at that frequency, and says whether it made a call.
 async function doesPressCall(game, hertz, length) {
@@ -62,53 +33,6 @@ async function checkPresses(open) {
   for (const hertz of [73, 6000]) {
     const didCall = await doesPressCall(game, hertz, 300)
     expect(`a press at ${hertz} Hz calls while there's a notice of no sound`, didCall && (await game.text(".toast span")) === noSound)
-  }
-}
-
-async function checkKeys(open) {
-  let game = await open(desktop)
-  await game.join({ isMuted: false })
-  expect("a notice says that there's no sound", (await game.text(".toast span")) === noSound)
-  await game.click(".toast span")
-  expect("the keys work after a click on its words", await doKeysWork(game))
-  await game.click(".toast button")
-  expect("they work after a click on its ×", (await doKeysWork(game)) && !(await game.text(".toast")))
-  const isCaptionOnTop = ({ x, y }) => document.elementFromPoint(x, y).closest(".caption")?.checkVisibility({ opacityProperty: true })
-  expect("the caption is back, with nothing over it", await game.ask(isCaptionOnTop, middleOf(await game.box(".caption"))))
-  await game.clickAt(middleOf(await showTooltip(game, await game.box(`[aria-label="Mute"]`))))
-  expect("they work after a click where Mute's tooltip is showing", await doKeysWork(game))
-
-  await game.click(`[aria-label="Pause"]`)
-  expect("Pause opens the chart, and Space makes no call", (await game.box("dialog figure")) && !(await doKeysWork(game)))
-  await game.click("dialog .primary")
-  expect("the keys work once play resumes", await doKeysWork(game, "ArrowDown"))
-
-  game = await open(desktop)
-  await game.join()
-  await winEveryoneOver(game)
-  await game.click(".toast span")
-  expect("the keys work after a click on its words", await doKeysWork(game))
-}
-
-// This clicks whatever is drawn, so it covers any part or popup that's added later.
-async function checkEveryClick(open) {
-  for (const button of ["left", "middle", "right"]) {
-    const game = await open(desktop)
-    const failures = []
-    async function tryClick(point) {
-      await game.clickAt(point, button)
-      await game.ask(() => document.querySelector("dialog .primary")?.click())
-      await game.wait(0)
-      if (!(await game.hasKeys())) failures.push(`${point.x}, ${point.y}`)
-      await game.click("#stage")
-    }
-
-    await game.join({ isMuted: false })
-    const parts = (await game.boxes("main *:not(svg *, #stage *, .animal *)")).filter((box) => box.width > 0)
-    if (parts.length <= 20) failures.push(`only ${parts.length} parts are drawn`)
-    for (const part of parts) await tryClick(middleOf(part))
-    for (const tool of await game.boxes("[data-tip]")) await tryClick(middleOf(await showTooltip(game, tool)))
-    expectNoFailures(`a ${button} click on anything leaves the keys with the forest`, failures)
   }
 }
 
@@ -156,9 +80,40 @@ async function checkEveryScreen(open) {
   expectNoFailures("one notice or two can be read, and leave the whole forest to be seen and pressed", failures)
 }
 
+async function checkOnceEachMorning(game) {
+  await game.join()
+  await winEveryoneOver(game)
+  await game.wait(6000)
+  expect("the notice goes", !(await game.text(".toast")))
+  await game.sing(...imitations["Barrel Toad"])
+  await game.wait(2000)
+  expect("the Toad answers again", (await game.text(".caption")).includes("The Barrel Toad answered you!"))
+  expect("that brings no notice", !(await game.text(".toast")))
+  await game.key("keyDown", "p")
+  expect("the summary says that every animal answered", (await game.text(".summary")).endsWith(everyoneAnswered))
+  await game.startOver()
+  expect("the player is still muted after starting over", await game.box(`[aria-label="Unmute"]`))
+  await winEveryoneOver(game)
+}
+
+async function checkOnceEachVisit(game) {
+  await game.join({ isMuted: false })
+  await game.key("keyDown", "p")
+  const [notice, buttons] = [await game.box(".toast"), await game.boxes("dialog footer button")]
+  const isClear = (button) => isInside(button, windowOf(desktop)) && !overlap(notice, button)
+  expect("in a pause, the notice of no sound covers neither button", buttons.filter(isClear).length === 2)
+  await game.key("keyDown", "p")
+  expect("it's back in the caption's place in play", isInside(await game.box(".toast"), await game.box(".caption")))
+  await game.wait(6000)
+  expect("it goes", !(await game.text(".toast")))
+  for (const label of ["Mute", "Unmute"]) await game.click(`[aria-label="${label}"]`)
+  await game.wait(500)
+  expect("it doesn't come again on unmuting", (await game.box(`[aria-label="Mute"]`)) && !(await game.text(".toast")))
+}
+
 await withGame(async (open) => {
   await checkEveryScreen(open)
   await checkPresses(open)
-  await checkKeys(open)
-  await checkEveryClick(open)
+  await checkOnceEachMorning(await open(desktop))
+  await checkOnceEachVisit(await open(desktop))
 })

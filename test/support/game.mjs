@@ -49,18 +49,6 @@ function removeSound() {
   delete window.AudioContext
 }
 
-// A call that each animal answers, as the frequencies that it slides through and its length.
-export const imitations = {
-  "Barrel Toad": [[147, 147], 900],
-  "Moss Owl": [[415, 175], 1400],
-  "Velvet Dove": [[784, 370, 784], 1400],
-  "Ladderbill": [[554, 1760], 1300],
-  "Tinsel Wren": [[988, 2350, 988, 2350], 1500],
-  "Thimble Bat": [[1760, 4190], 500],
-  "Glass Cicada": [[4700, 4700], 2800],
-  "Ember Howler": [[69, 131, 69], 2400],
-}
-
 // Calls `play` with a function that opens the welcome afresh on a device, and gives its controls.
 export const withGame = (play) => withChromium((send, address) => play((device) => openGame(send, address, device)))
 
