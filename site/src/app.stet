@@ -1,5 +1,4 @@
 // A Gap in the Dawn: a forest chorus that rearranges itself around the player.
-import widgets/toasts
 import widgets/tooltips
 import ./commands
 import ./controls
@@ -8,8 +7,10 @@ import ./rules/animal { Animal }
 import ./rules/answer { Answer }
 import ./rules/chorus { Chorus }
 import ./sound/tones
-import ./views/guide
+import ./views/caption { Caption }
+import ./views/cards { Cards }
 import ./views/help { Help }
+import ./views/notices { Notices }
 import ./views/paths
 import ./views/report
 import ./views/scenery { Scenery }
@@ -44,8 +45,8 @@ view Page() {
     >
       <div class.unseen={@is_welcoming}><TopBar/></div>
       <Stage/>
-      <div class.unseen={@is_welcoming}><guide.Caption/><guide.Cards/></div>
-      <toasts.ToastList class.in-play={morning.phase == :playing}/>
+      <div class.unseen={@is_welcoming}><Caption/><Cards/></div>
+      <Notices/>
     </div>
     match morning.phase {
       :welcome => <Welcome/>

@@ -19,3 +19,8 @@
 @media (orientation: portrait) {
   .sun { translate: -240px }
 }
+
+/* The calls keep their colors in a high-contrast theme, so the sky behind them has to as well. */
+@media (forced-colors: active) {
+  .scenery { forced-color-adjust: none }
+}

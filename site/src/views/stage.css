@@ -60,3 +60,8 @@
 @media (height < 560px) {
   .register { font-size: 0.55rem; letter-spacing: 0.04em }
 }
+
+/* The forest tells things by color, so it keeps its own in a high-contrast theme. */
+@media (forced-colors: active) {
+  .stage { forced-color-adjust: none }
+}

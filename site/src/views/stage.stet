@@ -4,7 +4,7 @@ import ../rules/pitch { bottom_of, top_of }
 import ../rules/register { Register, register_of }
 import ../words
 import ./cue { Cue }
-import ./guide { Lesson }
+import ./lesson { Lesson }
 import ./paths { percent_up }
 import ./picture { Picture }
 import ./vines { Vines }

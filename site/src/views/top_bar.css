@@ -33,3 +33,8 @@ div { display: flex }
 @media (height < 560px) {
   header { padding-block: 0 }
 }
+
+/* The words follow a high-contrast theme, so they need its background. */
+@media (forced-colors: active) {
+  header { background: Canvas }
+}
