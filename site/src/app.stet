@@ -35,6 +35,8 @@ view Page() {
 
   <main class="forest dark" on.keydown={commands.press(event)}>
     <Scenery daylight={morning.daylight}/>
+    // A click with any button hands the keys back. `click` hears only the main one, `auxclick`
+    // hears the others, and a right click that opens a menu may bring only `contextmenu`.
     <div
       class="game"
       role="presentation"
@@ -46,6 +48,7 @@ view Page() {
       <div class.unseen={@is_welcoming}><TopBar/></div>
       <Stage/>
       <div class.unseen={@is_welcoming}><Caption/><Cards/></div>
+      // The notices are in here so that a click on one is heard too.
       <Notices/>
     </div>
     match morning.phase {

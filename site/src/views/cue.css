@@ -1,8 +1,7 @@
 .cue { position: absolute; inset: 0 -2px 0 0; z-index: 1; border-right: 3px solid color-mix(in srgb, var(--gold) 60%, transparent); pointer-events: none }
 .cue.due { border-color: var(--gold) }
 
-/* This is as wide as the picture's scroll, so that the two keep pace. */
-.approach { position: absolute; inset: 0 -1px 0 auto; width: max(100%, 720px); will-change: translate }
+.approach { position: absolute; inset: 0 -1px 0 auto; width: var(--scroll-width); will-change: translate }
 
 .bar {
   position: absolute;

@@ -9,8 +9,7 @@
 .lane { flex: 1; display: grid; box-shadow: inset 0 1px rgb(255 255 255 / 0.045) }
 .habit { background: linear-gradient(to right, transparent 20%, rgb(255 226 168 / 0.32)) }
 
-/* A narrow screen shows less of the past, so that calls keep their shapes. */
-.scroll { position: absolute; inset: 0 0 0 auto; width: max(100%, 720px); will-change: translate }
+.scroll { position: absolute; inset: 0 0 0 auto; width: var(--scroll-width); will-change: translate }
 svg { display: block; width: 100%; height: 100%; overflow: visible }
 
 path { fill: none; stroke: var(--voice); stroke-linecap: round; stroke-linejoin: round; vector-effect: non-scaling-stroke }

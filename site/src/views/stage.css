@@ -9,7 +9,14 @@
   outline: none;
 }
 
-.past { position: relative; display: grid; border-right: 1px solid rgb(255 246 224 / 0.22) }
+.past {
+  /* The picture and the cue both move by this in 20 s, so they keep pace. A narrow screen shows less
+     of the past, so that calls keep their shapes. */
+  --scroll-width: max(100%, 720px);
+  position: relative;
+  display: grid;
+  border-right: 1px solid rgb(255 246 224 / 0.22);
+}
 
 .register {
   position: absolute;

@@ -4,6 +4,7 @@ p { margin: 0; white-space: nowrap; color: var(--dim) }
 b { font-weight: 600; font-variant-numeric: tabular-nums; color: var(--gold) }
 div { display: flex }
 
+/* The layout changes at widths in ems, since a larger font runs out of room sooner. */
 @media (width < 58.75em) {
   h1 { display: none }
   div { margin-left: auto }
@@ -26,6 +27,7 @@ div { display: flex }
   button { width: 44px; height: 44px; min-width: 0; min-height: 0; padding: 0 }
 }
 
+/* The text shrinks at a width in pixels. Were it in ems, a larger font could give smaller text. */
 @media (width < 700px) {
   header { font-size: 0.72rem }
 }
