@@ -1,48 +1,37 @@
 import random
 import ./rules/animal { resting }
 import ./rules/chorus { Chorus, expected_at_50 }
-import ./rules/performing { after_calls, call, hoot, sing }
+import ./rules/performing { after_calls, call, hoot, sing, slide }
 import ./rules/pitch { nearest_pitch }
-
-fn after_level_call(pitch: Pitch, length: Int) -> Chorus {
-  var chorus = Chorus(1)
-  chorus.advance_to(2600)
-  chorus.start_call(pitch)
-  chorus.advance_to(2600 + length)
-  chorus.end_call()
-  chorus
-}
 
 test "an answer isn't announced until it has begun" {
   expect latest_call(Chorus(1), none) is none
-  var chorus = after_level_call(1700, 900)
+  var chorus = after_calls([2600], length: 900, pitch: 1700)
   expect latest_call(chorus, none) == "Your level roar lasted 0.9 s. The Barrel Toad heard that…"
   chorus.advance_to(4000)
   expect latest_call(chorus, :bat) == "Your level roar lasted 0.9 s. The Barrel Toad answered you!"
 }
 
 test "an earlier answer isn't announced as the answer to a new call" {
-  var chorus = after_level_call(1700, 900)
+  var chorus = after_calls([2600], length: 900, pitch: 1700)
   chorus.advance_to(5000)
   expect chorus.answering_count() == 1
-  chorus.start_call(1700)
-  chorus.advance_to(5600)
-  chorus.end_call()
+  call(edit chorus, 5000, 600, pitch: 1700)
   expect latest_call(chorus, none) == "Your level roar lasted 0.6 s. The Barrel Toad heard that…"
 }
 
 test "a miss gets advice for the nearest animal, or for the one that's being studied" {
-  chorus = after_level_call(2400, 200)
+  chorus = after_calls([2600], length: 200, pitch: 2400)
   expect latest_call(chorus, none)
     == "Your level hoot lasted 0.2 s. For the Barrel Toad: take longer."
   expect latest_call(chorus, :howler)
     == "Your level hoot lasted 0.2 s. For the Ember Howler: call lower, go up then down, take longer."
-  expect latest_call(after_level_call(2400, 3000), :bat)
+  expect latest_call(after_calls([2600], length: 3000, pitch: 2400), :bat)
     == "Your level hoot lasted 3.0 s. For the Thimble Bat: call higher, slide up, be quicker."
 }
 
 test "a good imitation of a sleeper says why it got no answer" {
-  expect latest_call(after_level_call(7100, 2000), none)
+  expect latest_call(after_calls([2600], length: 2000, pitch: 7100), none)
     == "Your level whine lasted 2.0 s. That's the Glass Cicada's call, but it was asleep."
 }
 
@@ -84,10 +73,7 @@ test "an on-beat call still says who answered, or that it was a sleeper's" {
   expect latest_call(chorus, none) == "Your level hoot lasted 0.9 s. The Barrel Toad answered you!"
 
   chorus = after_calls([2000, 8000, 14_000])
-  chorus.advance_to(20_000)
-  chorus.start_call(7100)
-  chorus.advance_to(22_000)
-  chorus.end_call()
+  call(edit chorus, 20_000, 2000, pitch: 7100)
   expect chorus.was_on_beat()
   expect latest_call(chorus, none)
     == "Your level whine lasted 2.0 s. That's the Glass Cicada's call, but it was asleep."
@@ -95,8 +81,7 @@ test "an on-beat call still says who answered, or that it was a sleeper's" {
 
 fn after_rise(start: Int, from: F64, to: F64, length: Int = 700) -> Chorus {
   var chorus = Chorus(1)
-  chorus.advance_to(start)
-  sing(edit chorus, [from, to], length)
+  sing(edit chorus, start, slide([from, to], length))
   chorus
 }
 
@@ -127,14 +112,8 @@ test "nobody is pointed toward an animal that slept through their call, even onc
 }
 
 test "the player's favorite register is the one they spent longest in" {
-  var chorus = after_level_call(1700, 900)
-  for start in [5000, 6000] {
-    chorus.advance_to(start)
-    chorus.start_call(6000)
-    chorus.advance_to(start + 300)
-    chorus.end_call()
-  }
-
+  var chorus = after_calls([2600], length: 900, pitch: 1700)
+  for start in [5000, 6000] { call(edit chorus, start, 300, pitch: 6000) }
   expect summary(chorus)
     == "You made 3 calls, and liked best to roar. 1 of the 8 animals answered you."
 }
@@ -243,9 +222,8 @@ test "no word on a call is longer than the one that the caption keeps room for" 
   (shape, length) = (Shape.all[each(0..Shape.all.size)], each(400, 1300, 7900))
   for band in 0..16 {
     var chorus = Chorus(1)
-    chorus.advance_to(40_000)
     heights = List.filled_by(11, i => F64(500 * band) + 600.0 * shape.height_at(F64(i) / 10.0))
-    sing(edit chorus, heights.map(cents => hertz(nearest_pitch(cents))), length)
+    sing(edit chorus, 40_000, slide(heights.map(cents => hertz(nearest_pitch(cents))), length))
     chorus.advance_to(chorus.now + 4000)
     for studied in Species.all {
       expect latest_call(chorus, studied).map(told => told.size <= longest_about_call.size) == true

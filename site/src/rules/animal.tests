@@ -1,3 +1,10 @@
+// An animal whose last call ended then, and whose rest will end at `ready_at`. Other files' tests
+// share this, but it has to be here, since it sets Animal's private fields.
+pub fn resting(species: Species, since: Int, ready_at: Int) -> Animal {
+  call = Call { species, band: species.home, start: since - species.length, end: since }
+  Animal { species, perch: species.home, calls: [call], ready_at, last_heard_at: since }
+}
+
 // The owl wakes at 400 ms, lives in band 5 of 3 to 7, calls for 1400 ms and will wait for 5000.
 const quiet = Soundscape {}
 const din = Soundscape { player: 5 }
@@ -64,10 +71,4 @@ test "its rests vary over the whole of their range" {
   live_through(edit owl, 0, 240_000, quiet)
   rests = List.filled_by(owl.calls.size - 1, i => owl.calls[i + 1].start - owl.calls[i].end)
   expect rests.any(rest => rest < 3300) and rests.any(rest => rest > 4700)
-}
-
-// An animal whose last call ended then, and whose rest will end at `ready_at`.
-pub fn resting(species: Species, since: Int, ready_at: Int) -> Animal {
-  call = Call { species, band: species.home, start: since - species.length, end: since }
-  Animal { species, perch: species.home, calls: [call], ready_at, last_heard_at: since }
 }

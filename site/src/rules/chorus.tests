@@ -1,14 +1,20 @@
 import ./animal { resting }
-import ./performing { after_calls, call }
+import ./performing { after_calls, call, sing }
 import ./pitch { middle_of, nearest_pitch }
 
-fn pass(edit chorus: Chorus, time: Int) { chorus.advance_to(chorus.now + time) }
-
-fn hold(edit chorus: Chorus, band: Band, time: Int) {
-  chorus.start_call(middle_of(band))
-  pass(edit chorus, time)
-  chorus.end_call()
+// It's 46 s. The player has a beat of 6 s, calls for 2 s and is expected at 50 s, so the kept time
+// is 49.5 to 52.5 s. All but the given animals rest until sunrise.
+//
+// Other files' tests share this, but it has to be here, since it sets Chorus's readonly fields.
+pub fn expected_at_50(animals: [Animal]) -> Chorus {
+  var chorus = after_calls([32_000, 38_000, 44_000])
+  chorus.habits = Habits()
+  chorus.animals = Species.all.map(species => resting(species, 40_000, sunrise))
+  for animal in animals { chorus.animals[Int(animal.species)] = animal }
+  chorus
 }
+
+fn pass(edit chorus: Chorus, time: Int) { chorus.advance_to(chorus.now + time) }
 
 fn bands_since(chorus: Chorus, species: Species, time: Int) -> Set<Band> {
   Set.of(chorus.animal(species).calls.filter(call => call.start >= time).map(call => call.band))
@@ -26,11 +32,8 @@ test "left alone, each animal keeps to its home band until the sun is up" {
 
 test "the owl keeps out of a band that the player favors, and comes home once that's forgotten" {
   var chorus = Chorus(each(1, 2, 3))
-  chorus.advance_to(40_000)
-  for _ in 0..6 {
-    hold(edit chorus, 5, 2000)
-    pass(edit chorus, 3000)
-  }
+  for start in 40_000..70_000 by 5000 { call(edit chorus, start, 2000, pitch: middle_of(5)) }
+  chorus.advance_to(70_000)
 
   away = bands_since(chorus, :owl, 42_000)
   expect away.size > 0 and not away.has(5)
@@ -88,15 +91,11 @@ test "a sliding call drowns out, crowds and builds a habit where it is, and not 
     == Soundscape { voices: [2], perches: [2, 3], player: 5, habits: chorus.habits }
 }
 
-fn imitate(edit chorus: Chorus, species: Species, around: Pitch, length: Int) {
-  for time in 0..length by 20 {
-    pitch =
-      nearest_pitch(F64(around) + 800.0 * (species.shape.height_at(F64(time) / F64(length)) - 0.5))
-    if time == 0 { chorus.start_call(pitch) } else { chorus.bend_call(pitch) }
-    pass(edit chorus, 20)
-  }
-
-  chorus.end_call()
+// A tune of the animal's shape, 800 cents from top to bottom.
+fn imitation(species: Species, around: Pitch, length: Int) -> List<Pitch> {
+  steps = length / 20
+  heights = List.filled_by(steps + 1, step => species.shape.height_at(F64(step) / F64(steps)))
+  heights.map(height => nearest_pitch(F64(around) + 800.0 * (height - 0.5)))
 }
 
 fn answers_to(chorus: Chorus, number: Int) -> List<Species> {
@@ -108,28 +107,21 @@ fn answers_to(chorus: Chorus, number: Int) -> List<Species> {
 test "each animal answers an imitation of its call" {
   species = Species.all[each(0..8)]
   var chorus = Chorus(1)
-  chorus.advance_to(40_000)
-  imitate(edit chorus, species, middle_of(species.home), species.length)
+  sing(edit chorus, 40_000, imitation(species, middle_of(species.home), species.length))
   pass(edit chorus, 4000)
   expect answers_to(chorus, 0) == [species]
 }
 
 test "of two animals that a call resembles, only the nearer one that's awake answers" {
   var chorus = Chorus(1)
-  for start in [10_000, 40_000] {
-    chorus.advance_to(start)
-    imitate(edit chorus, :bat, 5600, 800)
-  }
-
+  for start in [10_000, 40_000] { sing(edit chorus, start, imitation(:bat, 5600, 800)) }
   pass(edit chorus, 20_000)
   expect answers_to(chorus, 0) == [:bat]
   expect answers_to(chorus, 1) == [:ladderbill]
 }
 
 test "an animal that's imitated in the middle of its call finishes before it answers" {
-  var chorus = Chorus(1)
-  chorus.advance_to(1600)
-  hold(edit chorus, 1, 500)
+  var chorus = after_calls([1600], length: 500, pitch: middle_of(1))
   chorus.advance_to(4000)
   calls = chorus.animal(:toad).calls
   expect calls.map(call => (call.start, call.end, call.answers(0)))
@@ -137,16 +129,10 @@ test "an animal that's imitated in the middle of its call finishes before it ans
 }
 
 test "an animal that's imitated twice before it has begun answers only the later call" {
-  var chorus = Chorus(1)
-  chorus.advance_to(1600)
-  hold(edit chorus, 1, 500)
+  var chorus = after_calls([1600], length: 500, pitch: middle_of(1))
 
   // The second call is level too, but steps up by 200 cents so that its tune can be told apart.
-  chorus.start_call(600)
-  pass(edit chorus, 260)
-  chorus.bend_call(800)
-  pass(edit chorus, 240)
-  chorus.end_call()
+  sing(edit chorus, 2100, List.filled(13, Pitch(600)) + List.filled(13, Pitch(800)))
   expect [0, 1].all(number => chorus.answerers.get(number) == :toad)
 
   pass(edit chorus, 20_000)
@@ -157,19 +143,15 @@ test "an animal that's imitated twice before it has begun answers only the later
 }
 
 test "an animal that's imitated again once it has begun answers both calls, and counts as one" {
-  var chorus = Chorus(1)
-  chorus.advance_to(2600)
-  for _ in 0..2 { hold(edit chorus, 1, 500) }
+  var chorus = after_calls([2600, 3100], length: 500, pitch: middle_of(1))
   pass(edit chorus, 20_000)
   expect answers_to(chorus, 0) == [:toad] and answers_to(chorus, 1) == [:toad]
   expect chorus.answering_count() == 1
 }
 
 test "an animal that's drowned out while it owes an answer gives it once it has recovered" {
-  var chorus = Chorus(1)
-  chorus.advance_to(1600)
-  hold(edit chorus, 1, 500)
-  hold(edit chorus, 3, 300)
+  var chorus = after_calls([1600], length: 500, pitch: middle_of(1))
+  call(edit chorus, 2100, 300, pitch: middle_of(3))
   chorus.advance_to(5000)
   expect chorus.animal(:toad).calls.map(call => (call.start, call.end, call.answers(0)))
     == [(1600, 2340, false), (3240, 4140, true)]
@@ -177,17 +159,13 @@ test "an animal that's drowned out while it owes an answer gives it once it has 
 
 // In this morning, the toad is waiting for a gap as the sun comes up.
 test "an imitation that's held until sunrise is too late for an answer" {
-  var chorus = Chorus(1)
-  chorus.advance_to(239_100)
-  hold(edit chorus, 3, 2000)
+  chorus = after_calls([239_100], length: 2000, pitch: middle_of(3))
   expect resembles(chorus.player_calls[0], :toad)
   expect chorus.answering_count() == 0
 }
 
 test "nobody answers a call that's like no animal's" {
-  var chorus = Chorus(1)
-  chorus.advance_to(40_000)
-  hold(edit chorus, 9, 1300)
+  var chorus = after_calls([40_000], length: 1300, pitch: middle_of(9))
   pass(edit chorus, 10_000)
   expect answers_to(chorus, 0) == []
 }
@@ -202,8 +180,9 @@ test "whatever the player does, nobody is kept waiting beyond their patience" (
   for move in moves {
     match move {
       :stay_quiet(steps) => pass(edit chorus, Int(steps) * 20)
-      :drone(band, steps) => hold(edit chorus, band, Int(steps) * 40)
-      :mimic(species) => imitate(edit chorus, species, middle_of(species.home), species.length)
+      :drone(band, steps) => call(edit chorus, chorus.now, Int(steps) * 40, pitch: middle_of(band))
+      :mimic(species) =>
+        sing(edit chorus, chorus.now, imitation(species, middle_of(species.home), species.length))
     }
   }
 
@@ -215,16 +194,6 @@ test "whatever the player does, nobody is kept waiting beyond their patience" (
       expect 0 < silence <= species.rest * 5 / 4 + species.patience + step_length
     }
   }
-}
-
-// It's 46 s. The player has a beat of 6 s, calls for 2 s and is expected at 50 s, so the kept time
-// is 49.5 to 52.5 s. All but the given animals rest until sunrise.
-pub fn expected_at_50(animals: [Animal]) -> Chorus {
-  var chorus = after_calls([32_000, 38_000, 44_000])
-  chorus.habits = Habits()
-  chorus.animals = Species.all.map(species => resting(species, 40_000, sunrise))
-  for animal in animals { chorus.animals[Int(animal.species)] = animal }
-  chorus
 }
 
 // When each of the animal's new calls began, and how long it had waited.

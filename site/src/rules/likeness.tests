@@ -1,14 +1,9 @@
+import ./performing { record_of }
 import ./pitch { Pitch }
 
 fn sweep(from: Pitch, to: Pitch, length: Int) -> PlayerCall {
-  var call = PlayerCall(0, from)
-  steps = length / 20 - 1
-  for step in 1..=steps {
-    call.hold()
-    call.bend(from + (to - from) * step / steps)
-  }
-
-  call
+  steps = length / 20
+  record_of(List.filled_by(steps, step => Pitch(from + (to - from) * step / (steps - 1))))
 }
 
 test "the toad's level call is matched from 500 to 2999 cents, and from 450 to 1800 ms" {

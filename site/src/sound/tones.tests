@@ -1,4 +1,4 @@
-import ../rules/performing { sing }
+import ../rules/performing { sing, slide }
 
 test "only those who are calling have a tone, at the pitch of their call" {
   var chorus = Chorus(1)
@@ -43,12 +43,7 @@ test "the player can be heard at every pitch" (pitch: Pitch) {
 
 test "an answer sounds the player's tune, and is louder than a plain call" {
   var chorus = Chorus(1)
-  chorus.advance_to(2000)
-  chorus.start_call(3900)
-  chorus.advance_to(2900)
-  chorus.bend_call(3600)
-  chorus.advance_to(3180)
-  chorus.end_call()
+  sing(edit chorus, 2000, List.filled(45, Pitch(3900)) + List.filled(15, Pitch(3600)))
 
   // The tune drops by 300 cents when it's three quarters over. The owl sings it in band 5, where
   // 2900 cents are 294 Hz and 2600 are 247.
@@ -64,8 +59,7 @@ test "an answer sounds the player's tune, and is louder than a plain call" {
 
 test "a wide answer sounds at its full size" {
   var chorus = Chorus(1)
-  chorus.advance_to(2000)
-  sing(edit chorus, [196.0, 117.0], 1400)
+  sing(edit chorus, 2000, slide([196.0, 117.0], 1400))
   for (time, expected) in [(3800, 466.0), (4500, 359.0), (5180, 277.0)] {
     chorus.advance_to(time)
     heard = tones_of(chorus)[Int(Species.owl)]?.hertz else 0.0
