@@ -18,7 +18,7 @@ pub const longest_breath = 8000
 
 // `voice` is the call that the player is making, and `player_calls` has those they've finished.
 // `answerers` has the animal that was invited to answer each of those, if one was. `audience` has
-// the animals that were awake as the last of them ended.
+// the animals that were awake as the last of them ended, and only the caption reads it.
 pub type Chorus {
   pub readonly now: Int = 0,
   pub readonly animals: List<Animal>,
@@ -84,13 +84,6 @@ pub fn Chorus.is_over(self) -> Bool { @now >= sunrise }
 
 // How many of the animals have answered the player.
 pub fn Chorus.answering_count(self) -> Int { @animals.count(animal => animal.answer_count() > 0) }
-
-// Whether the last call that the player finished began on the beat, as those that have a solo did.
-// Of two calls that began in the same step, the second was early.
-pub fn Chorus.was_on_beat(self) -> Bool {
-  [.., before, last] = @player_calls else return false
-  before.start < last.start and @solos.all.any(solo => solo.start == last.start)
-}
 
 // The player has one voice, so this does nothing in the middle of a call.
 pub fn Chorus.start_call(edit self, pitch: Pitch) {

@@ -1,18 +1,13 @@
 // The lines under the forest, which tell the player how their calls are going.
+import ../commentary { about_beat, about_call, longest_about_beat, longest_about_call }
 import ../morning
-import ../words
 import ./lesson
 
 pub view Caption() {
-  <div class="room" data-call={words.longest_about_call} data-timing={words.longest_about_timing}>
+  <div class="room" data-call={longest_about_call} data-timing={longest_about_beat}>
     <p class="caption" role="status">
-      <span>
-        {
-          words.latest_call(morning.chorus, lesson.studied)
-            else "Press and hold in the forest. Move up to whistle and down to roar, or pick an animal to learn its call."
-        }
-      </span>
-      if words.timing(morning.chorus) is some(news) { <span class="timing">" {news}"</span> }
+      <span>{about_call(morning.chorus, lesson.studied)}</span>
+      if about_beat(morning.chorus) is some(news) { <span class="timing">" {news}"</span> }
     </p>
   </div>
 }

@@ -1,5 +1,6 @@
 import test_tabs { becomes_true, css, wait }
 import ../playing { begin, draw, height_of, stage }
+import ../summary { everyone_answered }
 
 with test_tabs
 
@@ -74,7 +75,7 @@ test "drawing what each lesson says wins over all eight animals" {
   ]
 
   for done, (lesson, pitches, length) in lessons {
-    expect not tab.is_visible(words.everyone_answered)
+    expect not tab.is_visible(everyone_answered)
     tab.click(lesson.cut(':').0)
     expect tab.texts(css(".lesson strong")) == [lesson]
     draw(tab, pitches, length)
@@ -82,5 +83,5 @@ test "drawing what each lesson says wins over all eight animals" {
   }
 
   expect tab.count(css(".seal")) == 8
-  expect becomes_true(1s, () => tab.is_visible(words.everyone_answered))
+  expect becomes_true(1s, () => tab.is_visible(everyone_answered))
 }

@@ -5,6 +5,7 @@ import ../commands
 import ../high_score
 import ../morning
 import ../rules/tally { Tally }
+import ../summary { sum_up }
 import ../words
 import ./chart { Chart }
 import ./figures { Figure }
@@ -46,7 +47,7 @@ pub view Sunrise() {
 }
 
 view Report() {
-  <p class="summary">{words.summary(morning.chorus)}</p>
+  <p class="summary">{sum_up(morning.chorus)}</p>
   <p class="score">
     "Your solos scored "<b>{words.seconds(morning.chorus.solos.score())}</b>"."
     if morning.phase == :finished and high_score.best.is_new {

@@ -5,6 +5,7 @@ import ../morning
 import ../rules/species { Species }
 import ../rules/timing { sunrise }
 import ../sound/speaker
+import ../summary { everyone_answered }
 import ../words
 
 live answered = morning.chorus.answering_count()
@@ -12,7 +13,7 @@ live answered = morning.chorus.answering_count()
 task celebrate {
   run while @answered == Species.all.size
 
-  toasts.show(words.everyone_answered, kind: :success)
+  toasts.show(everyone_answered, kind: :success)
 }
 
 pub view TopBar() {

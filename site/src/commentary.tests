@@ -2,14 +2,19 @@ import random
 import ./rules/animal { resting }
 import ./rules/chorus { Chorus, expected_at_50 }
 import ./rules/performing { after_calls, call, hoot, sing, slide }
-import ./rules/pitch { nearest_pitch }
+import ./rules/pitch { hertz, nearest_pitch }
+import ./rules/shape { Shape }
+
+test "before any call, the caption says how to make one" {
+  expect about_call(Chorus(1), each(none, :owl))
+    == "Press and hold in the forest. Move up to whistle and down to roar, or pick an animal to learn its call."
+}
 
 test "an answer isn't announced until it has begun" {
-  expect latest_call(Chorus(1), none) is none
   var chorus = after_calls([2600], length: 900, pitch: 1700)
-  expect latest_call(chorus, none) == "Your level roar lasted 0.9 s. The Barrel Toad heard that…"
+  expect about_call(chorus, none) == "Your level roar lasted 0.9 s. The Barrel Toad heard that…"
   chorus.advance_to(4000)
-  expect latest_call(chorus, :bat) == "Your level roar lasted 0.9 s. The Barrel Toad answered you!"
+  expect about_call(chorus, :bat) == "Your level roar lasted 0.9 s. The Barrel Toad answered you!"
 }
 
 test "an earlier answer isn't announced as the answer to a new call" {
@@ -17,35 +22,35 @@ test "an earlier answer isn't announced as the answer to a new call" {
   chorus.advance_to(5000)
   expect chorus.answering_count() == 1
   call(edit chorus, 5000, 600, pitch: 1700)
-  expect latest_call(chorus, none) == "Your level roar lasted 0.6 s. The Barrel Toad heard that…"
+  expect about_call(chorus, none) == "Your level roar lasted 0.6 s. The Barrel Toad heard that…"
 }
 
 test "a miss gets advice for the nearest animal, or for the one that's being studied" {
   chorus = after_calls([2600], length: 200, pitch: 2400)
-  expect latest_call(chorus, none)
+  expect about_call(chorus, none)
     == "Your level hoot lasted 0.2 s. For the Barrel Toad: take longer."
-  expect latest_call(chorus, :howler)
+  expect about_call(chorus, :howler)
     == "Your level hoot lasted 0.2 s. For the Ember Howler: call lower, go up then down, take longer."
-  expect latest_call(after_calls([2600], length: 3000, pitch: 2400), :bat)
+  expect about_call(after_calls([2600], length: 3000, pitch: 2400), :bat)
     == "Your level hoot lasted 3.0 s. For the Thimble Bat: call higher, slide up, be quicker."
 }
 
 test "a good imitation of a sleeper says why it got no answer" {
-  expect latest_call(after_calls([2600], length: 2000, pitch: 7100), none)
+  expect about_call(after_calls([2600], length: 2000, pitch: 7100), none)
     == "Your level whine lasted 2.0 s. That's the Glass Cicada's call, but it was asleep."
 }
 
 test "an on-beat call gets advice only while a lesson is open" {
   var chorus = expected_at_50([])
   call(edit chorus, 50_000, 2000)
-  expect latest_call(chorus, none) == "Your level hoot lasted 2.0 s."
-  expect timing(chorus) == "Your solo lasted 2.0 s."
-  expect latest_call(chorus, :owl) == "Your level hoot lasted 2.0 s. For the Moss Owl: slide down."
+  expect about_call(chorus, none) == "Your level hoot lasted 2.0 s."
+  expect about_beat(chorus) == "Your solo lasted 2.0 s."
+  expect about_call(chorus, :owl) == "Your level hoot lasted 2.0 s. For the Moss Owl: slide down."
 
   // The advice doesn't turn up during the next call, or when the beat is lost.
   chorus.advance_to(each(53_000, 56_000, 57_000))
   chorus.start_call(hoot)
-  expect latest_call(chorus, none) == "Your level hoot lasted 2.0 s."
+  expect about_call(chorus, none) == "Your level hoot lasted 2.0 s."
 }
 
 test "a call that sets the beat or misses it still gets advice, even during the next" {
@@ -53,9 +58,9 @@ test "a call that sets the beat or misses it still gets advice, even during the 
   var chorus = after_calls([2000, 8000, 14_000])
   chorus.advance_to(20_000)
   chorus.start_call(hoot)
-  expect latest_call(chorus, none) == advised
+  expect about_call(chorus, none) == advised
   for missed in [25_000, 27_000] {
-    expect latest_call(after_calls([2000, 8000, 14_000, 20_000, missed]), none) == advised
+    expect about_call(after_calls([2000, 8000, 14_000, 20_000, missed]), none) == advised
   }
 }
 
@@ -63,19 +68,21 @@ test "a call that begins in the same step as an on-beat tap is early, and gets a
   var chorus = expected_at_50([])
   call(edit chorus, 50_000, 0)
   call(edit chorus, 50_000, 2000)
-  expect latest_call(chorus, none) == "Your level hoot lasted 2.0 s. For the Moss Owl: slide down."
+  expect about_call(chorus, none) == "Your level hoot lasted 2.0 s. For the Moss Owl: slide down."
+  expect about_beat(chorus)
+    == "Your solo lasted 0.0 s, too short to count. You were early, and lost the beat."
 }
 
 test "an on-beat call still says who answered, or that it was a sleeper's" {
   var chorus = expected_at_50([])
   call(edit chorus, 50_000, 900)
   chorus.advance_to(52_000)
-  expect latest_call(chorus, none) == "Your level hoot lasted 0.9 s. The Barrel Toad answered you!"
+  expect about_call(chorus, none) == "Your level hoot lasted 0.9 s. The Barrel Toad answered you!"
 
   chorus = after_calls([2000, 8000, 14_000])
   call(edit chorus, 20_000, 2000, pitch: 7100)
-  expect chorus.was_on_beat()
-  expect latest_call(chorus, none)
+  expect was_on_beat(chorus)
+  expect about_call(chorus, none)
     == "Your level whine lasted 2.0 s. That's the Glass Cicada's call, but it was asleep."
 }
 
@@ -87,19 +94,19 @@ fn after_rise(start: Int, from: F64, to: F64, length: Int = 700) -> Chorus {
 
 test "if another animal takes an imitation, the caption points toward the studied one's home" {
   var chorus = after_rise(40_000, 1319.0, 1661.0)
-  expect latest_call(chorus, :bat)
+  expect about_call(chorus, :bat)
     == "Your rising whistle lasted 0.7 s. The Ladderbill heard that… For the Thimble Bat: call higher."
   chorus.advance_to(44_000)
   answered = "Your rising whistle lasted 0.7 s. The Ladderbill answered you!"
-  expect latest_call(chorus, :bat) == "{answered} For the Thimble Bat: call higher."
-  expect latest_call(chorus, each(none, :ladderbill, :wren)) == answered
+  expect about_call(chorus, :bat) == "{answered} For the Thimble Bat: call higher."
+  expect about_call(chorus, each(none, :ladderbill, :wren)) == answered
 
-  expect latest_call(after_rise(40_000, 1500.0, 1900.0), :ladderbill)
+  expect about_call(after_rise(40_000, 1500.0, 1900.0), :ladderbill)
     == "Your rising whistle lasted 0.7 s. The Thimble Bat heard that… For the Ladderbill: call lower."
 }
 
 test "a call that's too long for the studied animal isn't only pointed toward its home" {
-  expect latest_call(after_rise(40_000, 1319.0, 1661.0, length: 1300), :bat)
+  expect about_call(after_rise(40_000, 1319.0, 1661.0, length: 1300), :bat)
     == "Your rising whistle lasted 1.3 s. The Ladderbill heard that…"
 }
 
@@ -107,26 +114,21 @@ test "a call that's too long for the studied animal isn't only pointed toward it
 test "nobody is pointed toward an animal that slept through their call, even once it has woken" {
   var chorus = after_rise(10_000, 1319.0, 1661.0)
   chorus.advance_to(each(14_000, 30_000))
-  expect latest_call(chorus, :ladderbill)
+  expect about_call(chorus, :ladderbill)
     == "Your rising whistle lasted 0.7 s. The Thimble Bat answered you!"
 }
 
-test "the player's favorite register is the one they spent longest in" {
-  var chorus = after_calls([2600], length: 900, pitch: 1700)
-  for start in [5000, 6000] { call(edit chorus, start, 300, pitch: 6000) }
-  expect summary(chorus)
-    == "You made 3 calls, and liked best to roar. 1 of the 8 animals answered you."
-}
-
 test "the caption says when a beat is set, and that a call was early or late" {
-  expect timing(Chorus(1)) is none and timing(after_calls([2000, 8000])) is none
-  expect timing(after_calls([2000, 8000, 14_000]))
+  expect about_beat(Chorus(1)) is none and about_beat(after_calls([2000, 8000])) is none
+  expect about_beat(after_calls([2000, 8000, 14_000]))
     == "You have a beat! Call again as the gold bar arrives."
-  expect timing(after_calls([2000, 8000, 14_000, 19_400])) == "You were early, and lost the beat."
-  expect timing(after_calls([2000, 8000, 14_000, 20_600])) == "You were late, and lost the beat."
-  expect timing(after_calls([2000, 8000, 14_000, 19_500, 24_900]))
+  expect about_beat(after_calls([2000, 8000, 14_000, 19_400]))
+    == "You were early, and lost the beat."
+  expect about_beat(after_calls([2000, 8000, 14_000, 20_600]))
+    == "You were late, and lost the beat."
+  expect about_beat(after_calls([2000, 8000, 14_000, 19_500, 24_900]))
     == "You were early, but that set a new beat."
-  expect timing(after_calls([2000, 8000, 14_000, 20_500, 27_100]))
+  expect about_beat(after_calls([2000, 8000, 14_000, 20_500, 27_100]))
     == "You were late, but that set a new beat."
 }
 
@@ -140,7 +142,7 @@ test "the caption says how long a solo was, and who broke in" {
   )
   var chorus = expected_at_50([resting(:wren, 47_200, ready_at)])
   call(edit chorus, 50_000, 2000)
-  expect timing(chorus) == expected
+  expect about_beat(chorus) == expected
 }
 
 test "a solo is reported once it's over, and until the next call begins" {
@@ -148,12 +150,12 @@ test "a solo is reported once it's over, and until the next call begins" {
   chorus.advance_to(50_000)
   chorus.start_call(hoot)
   chorus.advance_to(51_500)
-  expect timing(chorus) == "You're on the beat…"
+  expect about_beat(chorus) == "You're on the beat…"
   chorus.end_call()
   chorus.advance_to(57_000)
-  expect timing(chorus) == "Your solo lasted 1.5 s. Now you're late, and the beat is lost."
+  expect about_beat(chorus) == "Your solo lasted 1.5 s. Now you're late, and the beat is lost."
   chorus.start_call(hoot)
-  expect timing(chorus) == "You were late, and lost the beat."
+  expect about_beat(chorus) == "You were late, and lost the beat."
 }
 
 const no_solo = "No solo: the Ember Howler was already calling."
@@ -169,10 +171,10 @@ test "a call that outlasts one beat and sets another is late, and the new beat c
   var chorus = after_held_call(3600)
   chorus.advance_to(14_100)
   expect chorus.rhythm.beat?.interval == 3400
-  expect timing(chorus) == "{no_solo} You were late, but that set a new beat."
+  expect about_beat(chorus) == "{no_solo} You were late, but that set a new beat."
   chorus.advance_to(14_200)
   chorus.start_call(hoot)
-  expect timing(chorus) == "You're on the beat…"
+  expect about_beat(chorus) == "You're on the beat…"
 }
 
 test "the new beat is lost in its turn, whether the player is silent or still holding the call" {
@@ -180,7 +182,7 @@ test "the new beat is lost in its turn, whether the player is silent or still ho
   var chorus = after_held_call(length)
   chorus.advance_to(time)
   expect chorus.rhythm.beat is none
-  expect timing(chorus) == "{no_solo} Now you're late, and the beat is lost."
+  expect about_beat(chorus) == "{no_solo} Now you're late, and the beat is lost."
 }
 
 // Checks the caption at each step of a morning, and returns all that it said of the beat. The calls
@@ -195,7 +197,7 @@ fn check_morning(seed: Int) -> List<Text> {
       if step == 0 { chorus.start_call(hoot) }
       if step == length { chorus.end_call() }
       chorus.advance_to(chorus.now + 20)
-      news = timing(chorus) else ""
+      news = about_beat(chorus) else ""
       if chorus.rhythm.beat is not none {
         expect not news.contains("lost")
       } else {
@@ -226,12 +228,12 @@ test "no word on a call is longer than the one that the caption keeps room for" 
     sing(edit chorus, 40_000, slide(heights.map(cents => hertz(nearest_pitch(cents))), length))
     chorus.advance_to(chorus.now + 4000)
     for studied in Species.all {
-      expect latest_call(chorus, studied).map(told => told.size <= longest_about_call.size) == true
+      expect about_call(chorus, studied).size <= longest_about_call.size
     }
   }
 }
 
 test "nor is any word on the beat" (miss: Miss, has_beat: Bool, broken_by: Species?) {
   solo = Solo { start: 0, end: each(0, 800, 8000), broken_by }
-  expect "{describe_solo(solo)} {describe_miss(miss, has_beat)}".size <= longest_about_timing.size
+  expect "{describe_solo(solo)} {describe_miss(miss, has_beat)}".size <= longest_about_beat.size
 }
