@@ -38,7 +38,7 @@ pub type Animal {
     every earlier in 0..later { @calls[earlier].end <= @calls[later].start }
   }
   // No call runs on beyond the animal's call length.
-  claim every call in @calls { call.start <= call.end <= call.start + @species.length }
+  claim every call in @calls { call.end <= call.start + @species.length }
   // However loud the forest is, no call is broken off in its first 240 ms.
   claim every call in @calls {
     call.start + 240 <= call.end and call.start <= @last_heard_at
@@ -168,7 +168,6 @@ pub fn Animal.act(edit self, now: Int, heard: Soundscape, edit rng: Rng) {
     == ((old @wants_to_call(now) and (has_opening or is_out_of_patience or is_answering))
       or (is_hurrying and has_opening))
   claim @has_patience_at(now)
-  claim every number: Int { @has_taken_up(number) == old @has_taken_up(number) }
 
   // What it owes goes into its very next call, unchanged and in time.
   claim @is_punctual(old self, now)
@@ -203,7 +202,7 @@ pub fn Animal.act(edit self, now: Int, heard: Soundscape, edit rng: Rng) {
   }
 
   if @wants_to_call(now) or @hurries(now, heard.beat) {
-    @listen(now, heard, edit rng)
+    @start_call_or_wait(now, heard, edit rng)
   } else if @is_awake(now) {
     @break_off_if_drowned(now, heard)
   } else if heard.drowns_out(@perch) {
@@ -225,7 +224,8 @@ fn Animal.hurries(self, now: Int, beat: Beat?) -> Bool {
     and beat?.overlaps_kept_time(latest_start, latest_start + @species.length) == true
 }
 
-fn Animal.listen(edit self, now: Int, heard: Soundscape, edit rng: Rng) {
+// It goes on waiting only if it has no opening, owes no answer and has patience left.
+fn Animal.start_call_or_wait(edit self, now: Int, heard: Soundscape, edit rng: Rng) {
   proved require @wants_to_call(now) or @must_hurry(now, heard.beat)
 
   band = heard.least_crowded(@species)

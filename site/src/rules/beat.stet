@@ -45,6 +45,9 @@ pub fn Rhythm.end_call(edit self, now: Int, calls: [PlayerCall]) {
   [.., first, second, third] = calls else return
   interval =
     @beat?.interval else steady_interval(first.start, second.start, third.start) else return
+
+  // If the old beat lapsed while this call was held, the player now has a new one. So they were
+  // late, but they're no longer overdue.
   if @miss is some(:overdue(_)) { @miss = :late }
   @beat = Beat { interval, expected_at: third.start + interval, call_length: now - third.start }
 

@@ -20,15 +20,12 @@ pub table Species | title: Str | lowest: Band | home: Band | highest: Band | sha
 
 claim every species: Species { species.lowest <= species.home <= species.highest }
 
-pub fn Species.reaches(self, band: Int) -> Bool { @lowest <= band <= @highest }
-
 pub fn Species.lowest_pitch(self) -> Pitch { bottom_of(@lowest) }
 
 pub fn Species.highest_pitch(self) -> Pitch { top_of(@highest) }
 
-expect [2, 3, 7, 8].map(band => Species.owl.reaches(band)) == [false, true, true, false]
 expect (Species.owl.lowest_pitch(), Species.owl.highest_pitch()) == (1500, 3999)
 
 test "every band is within some animal's range" (band: Band) {
-  expect Species.all.any(species => species.reaches(band))
+  expect Species.all.any(species => species.lowest <= band <= species.highest)
 }

@@ -12,7 +12,8 @@ const echo_volume = 0.5
 
 pub var is_muted = false
 
-var is_awake = false
+// The audio is set up only once, so a browser that has none gets only one notice.
+var has_tried_audio = false
 var audio: AudioContext? = none
 
 live is_audible = morning.phase == :playing and not @is_muted
@@ -26,8 +27,8 @@ pub fn toggle_mute() { @is_muted = not @is_muted }
 task wake {
   run while @is_audible
 
-  if not @is_awake {
-    @is_awake = true
+  if not @has_tried_audio {
+    @has_tried_audio = true
     if window.supports("AudioContext") { @audio = AudioContext() } else { apologize() }
   }
 
