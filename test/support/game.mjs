@@ -74,7 +74,10 @@ async function openGame(send, address, device) {
   const source = setups.map((setup) => `(${setup})()`).join(";")
   const { identifier } = await send("Page.addScriptToEvaluateOnNewDocument", { source })
   await send("Page.navigate", { url: address })
-  while (!(await ask(() => !!document.querySelector(".welcome button")))) await sleep(20)
+
+  // A question fails if the old page goes while it's being asked.
+  const hasLoaded = () => ask(() => !!document.querySelector(".welcome button")).catch(() => false)
+  while (!(await hasLoaded())) await sleep(20)
   await send("Page.removeScriptToEvaluateOnNewDocument", { identifier })
 
   // Calls a function in the page, and gives its result. It counts as a gesture, so it may start sound.
